@@ -1,0 +1,15 @@
+# Notes
+
+## Open questions
+1. **Does a rest restart when the call is placed, or when it's settled?** SPEC.md names the restart after the settling, but also says that any call *placed* during rest restarts it. Here it restarts when the call is placed, and settling reports that. Otherwise a member could be given duty too early while their phone was still ringing.
+2. **What about a call that's entered late?** Setting the rest's start to an earlier call's time would shorten the rest, and could put a later call inside it unnoticed. So each member's calls have to come in time order, and one that doesn't is refused.
+3. **Can a member have several rests planned?** SPEC.md speaks of one rest clock for each member, so a new rest replaces the last one. From then on, a call that's dated before the replaced rest was over is refused, and not passed as harmless.
+4. **Can a rest that was entered wrongly be taken back?** SPEC.md gives no way, so there's none. A rest can be moved later or made longer, but never the reverse.
+
+## Rules that must always hold
+1. Every call that's placed ends as accepted, declined or timed out, and only once.
+2. A call during my protected rest restarts it at the time of the call, however the call ends, so I still get my full minimum rest.
+3. A call outside my protected rest, or to somebody else, leaves my rest as it was.
+4. I'm never due for duty before my rest's start plus my minimum rest.
+5. The time that's given for calling me next is never inside my protected rest.
+6. My earliest duty time never moves earlier, and the rest that leads up to it has no call in the middle.

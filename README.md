@@ -1,0 +1,3 @@
+# crew_rest
+
+A Stet package that protects crew rest from dispatchers' calls. SPEC.md describes it.

@@ -1,0 +1,6 @@
+// Keeps track of a crew's protected rest, and of the calls that dispatchers place to them.
+
+pub module
+
+must be proved
+must only panic explicitly
