@@ -4,3 +4,8 @@ pub module
 
 must be proved
 must only panic explicitly
+
+import ./rest
+
+pub type Minute = rest.Minute
+pub type Rest = rest.Rest
