@@ -10,12 +10,29 @@ import ./rest as period
 pub type Minute = period.Minute
 pub type Rest = period.Rest
 
+pub type Outcome = accepted | declined | timed_out
+
+// A call that hasn't been settled. It can't be copied or dropped, so a program only compiles if it
+// passes each one to `Roster.settle`, once.
+pub unique type PlacedCall {
+  pub readonly member: Text,
+  pub readonly at: Minute,
+  index: Size,
+} must finish
+
+// A call in a member's log. It has no outcome until it's settled.
+pub data Call { at: Minute, was_in_rest: Bool, outcome: Outcome? }
+
+// How a call ended. `earliest_duty` is the member's at the time of settling.
+pub data Report { at: Minute, outcome: Outcome, was_in_rest: Bool, earliest_duty: Minute? }
+
 // Why a request was refused. A refused request changes nothing.
 pub type Refusal =
   | unknown_member
   | already_a_member
   | minimum_not_positive
   | would_move_rest_earlier(Rest)  // This holds the rest that the member has.
+  | out_of_order(Minute)           // This holds the earliest time that would be in order.
   | time_out_of_range
 
 Refusal is Shown {
@@ -26,12 +43,23 @@ Refusal is Shown {
       :minimum_not_positive => "a minimum rest has to be at least one minute"
       :would_move_rest_earlier(rest) =>
         "a new rest can't start before minute {rest.start} or end before minute {rest.end()}"
+      :out_of_order(earliest) => "that member's record is closed before minute {earliest}"
       :time_out_of_range => "the rest would end after the last minute that can be counted"
     }
   }
 }
 
-type Member { rest: Rest? = none }
+// Nothing can be added before `closed_before`, which is the later of the member's last call and
+// the point where their previous rest stopped. An earlier call or rest could change whether a call
+// was in rest after that has been reported, or fall in a rest that's no longer kept.
+type Member { rest: Rest? = none, calls: List<Call> = [], closed_before: Minute = Int.min_value() }
+  claim every call in @calls { call.at <= @closed_before }
+  // No call, settled or not, is in the middle of the rest that the member is counted as having.
+  claim if @rest is some(rest) {
+    every call in @calls {
+      call.at <= rest.start or call.at >= rest.start + rest.minimum
+    }
+  }
 
 pub type Roster { members: Map<Text, Member> }
 
@@ -44,7 +72,7 @@ pub fn Roster.new() -> Roster {
 // Adds a member who has no rest yet. Names are compared exactly, so use a staff number or the like.
 pub fn Roster.add_member(edit self, name: Str) fails Refusal {
   claim fails == (old @members).has(name)
-  claim if succeeds { @members[name].rest is none } else { identical(self, old self) }
+  claim if succeeds { @members[name] == Member {} } else { identical(self, old self) }
   claim @differs_only_in(name, old self)
 
   if @members.has(name) { fail :already_a_member }
@@ -57,22 +85,120 @@ pub fn Roster.start_rest(edit self, name: Str, start: Minute, minimum: Int) fail
     == ((old @members).get(name) is some(member) and member.allows_rest(start, minimum))
   claim if succeeds {
     @members[name].rest is some(rest) and rest.start == start and rest.minimum == minimum
-  } else {
-    identical(self, old self)
   }
 
+  claim if succeeds and (old @members).get(name) is some(before) {
+    @members[name].calls == before.calls
+      and @members[name].closed_before
+        == if before.rest is some(replaced) {
+          max(before.closed_before, min(replaced.start + replaced.minimum, start))
+        } else {
+          before.closed_before
+        }
+  }
+
+  claim if fails { identical(self, old self) }
   claim @differs_only_in(name, old self)
 
   edit member = @members.get(name) else fail :unknown_member
   if minimum <= 0 { fail :minimum_not_positive }
   rest = Rest.of(start, minimum) else fail :time_out_of_range
+  if start < member.closed_before { fail :out_of_order(member.closed_before) }
   if member.rest is some(replaced) {
     if start < replaced.start or rest.end() < replaced.end() {
       fail :would_move_rest_earlier(replaced)
     }
+
+    member.closed_before = max(member.closed_before, min(replaced.end(), start))
   }
 
   member.rest = rest
+}
+
+// Records a call, which should be done before ringing. If it's inside the member's rest, the rest
+// restarts at once, so that nobody is given too early a duty while the call is unsettled.
+pub fn Roster.place_call(edit self, name: Str, at: Minute) -> PlacedCall fails Refusal {
+  claim succeeds == ((old @members).get(name) is some(member) and member.allows_call(at))
+  claim if succeeds and (old @members).get(name) is some(before) {
+    if before.is_resting(at) {
+      @members[name].rest is some(rest)
+        and rest.start == at
+        and rest.minimum == before.rest?.minimum
+    } else {
+      @members[name].rest == before.rest
+    }
+  }
+
+  claim if succeeds and (old @members).get(name) is some(before) {
+    @members[name].calls
+        == before.calls + [Call { at, was_in_rest: before.is_resting(at), outcome: none }]
+      and @members[name].closed_before == at
+      and result.index == before.calls.size
+  }
+
+  claim if succeeds {
+    result.member == name and result.at == at and @is_waiting_for(result)
+  }
+
+  claim if fails { identical(self, old self) }
+  claim @differs_only_in(name, old self)
+
+  edit member = @members.get(name) else fail :unknown_member
+  if at < member.closed_before { fail :out_of_order(member.closed_before) }
+  var was_in_rest = false
+  if member.rest is some(rest) {
+    was_in_rest = rest.protects(at)
+    member.rest = rest.after_call(at) else fail :time_out_of_range
+  }
+
+  member.closed_before = at
+  member.calls.push(Call { at, was_in_rest, outcome: none })
+  PlacedCall { member: name, at, index: member.calls.size - 1 }
+}
+
+// Says whether the call is an unsettled one of this roster's.
+pub fn Roster.is_waiting_for(self, call: PlacedCall) -> Bool {
+  member = @members.get(call.member) else return false
+  member.calls.get(call.index) is some(logged) and logged.at == call.at and logged.outcome is none
+}
+
+// Ends a call that this roster placed. Calls can be settled in any order.
+pub fn Roster.settle(edit self, take call: PlacedCall, outcome: Outcome) -> Report {
+  require @is_waiting_for(call)
+
+  spec name = old call.member
+  spec before = (old @members)[name]
+  spec placed = before.calls[old call.index]
+
+  claim result.at == old call.at and result.outcome == outcome
+  claim result.was_in_rest == placed.was_in_rest
+  claim result.earliest_duty == before.rest?.end()
+  claim @members[name].rest == before.rest and @members[name].closed_before == before.closed_before
+  claim @members[name].calls.size == before.calls.size
+  claim every index, logged in @members[name].calls {
+    logged == if index == old call.index { Call { ..placed, outcome } } else { before.calls[index] }
+  }
+
+  claim @differs_only_in(name, old self)
+
+  PlacedCall { member: called, at, index } = take call
+  edit member = @members[called]
+  member.calls[index].outcome = outcome
+  Report {
+    at,
+    outcome,
+    was_in_rest: member.calls[index].was_in_rest,
+    earliest_duty: member.rest?.end(),
+  }
+}
+
+// Returns every call that's been placed to the member, oldest first.
+pub fn Roster.calls(self, name: Str) -> [Call] fails Refusal {
+  claim succeeds == @members.has(name)
+  claim if succeeds { result == @members[name].calls }
+
+  member = @members.get(name) else fail :unknown_member
+  member.calls
 }
 
 // Returns the member's latest rest, or none if they've never had one.
@@ -102,10 +228,20 @@ pub fn Roster.earliest_duty(self, name: Str) -> Minute? fails Refusal {
 
 spec fn Member.allows_rest(self, start: Minute, minimum: Int) -> Bool {
   minimum > 0
+    and start >= @closed_before
     and start + minimum <= Int.max_value()
     and if @rest is some(rest) {
       start >= rest.start and start + minimum >= rest.start + rest.minimum
     }
+}
+
+spec fn Member.is_resting(self, at: Minute) -> Bool {
+  @rest is some(rest) and rest.start <= at < rest.start + rest.minimum
+}
+
+spec fn Member.allows_call(self, at: Minute) -> Bool {
+  at >= @closed_before
+    and if @is_resting(at) and @rest is some(rest) { at + rest.minimum <= Int.max_value() }
 }
 
 spec fn Roster.differs_only_in(self, name: Str, before: Roster) -> Bool {

@@ -7,6 +7,12 @@ fn sample_roster() -> Roster {
   roster
 }
 
+// Places a call and settles it straight away.
+fn Roster.call(edit self, name: Str, at: Minute, outcome: Outcome = :accepted) -> Report {
+  call = @place_call(name, at)
+  @settle(take call, outcome)
+}
+
 test "the earliest duty time is the rest's start plus its minimum" {
   roster = sample_roster()
   expect roster.rest("ada")?.start == 1000
@@ -20,6 +26,8 @@ test "a misspelled name isn't taken for a member who is free" {
   expect roster.start_rest(name, start: 0, minimum: 600) fails :unknown_member
   expect roster.rest(name) fails :unknown_member
   expect roster.earliest_duty(name) fails :unknown_member
+  expect roster.call(name, at: 1200) fails :unknown_member
+  expect roster.calls(name) fails :unknown_member
 }
 
 test "adding a member again doesn't wipe out their rest" {
@@ -47,4 +55,87 @@ test "an empty rest, or one that ends too late to count, is refused" {
   expect roster.start_rest("ben", start: 0, minimum: each(0, -600)) fails :minimum_not_positive
   expect roster.start_rest("ben", start: Int.max_value(), minimum: 1) fails :time_out_of_range
   expect roster == sample_roster()
+}
+
+test "a call inside rest restarts it, however the call ends" {
+  var roster = sample_roster()
+  at = each(1000, 1001, 1599)
+  outcome = each(Outcome.all)
+  expect roster.call("ada", at, outcome)
+    == Report { at, outcome, was_in_rest: true, earliest_duty: at + 600 }
+  expect roster.rest("ada")?.start == at and roster.earliest_duty("ada") == at + 600
+  expect roster.calls("ada") == [Call { at, was_in_rest: true, outcome }]
+}
+
+test "a call outside rest, or to somebody else, leaves the rest alone" {
+  var roster = sample_roster()
+  (name, at) = each(("ada", 999), ("ada", 1600), ("ben", 1200))
+  expect not roster.call(name, at, each(Outcome.all)).was_in_rest
+  expect roster.rest("ada") == sample_roster().rest("ada") and roster.rest("ben") is none
+}
+
+test "a restarted rest is protected too" {
+  var roster = sample_roster()
+  expect roster.call("ada", at: 1500).earliest_duty == 2100
+  expect roster.call("ada", at: 2000).earliest_duty == 2600
+}
+
+test "the duty time moves while the phone is still ringing" {
+  var roster = sample_roster()
+  call = roster.place_call("ada", at: 1200)
+  while_ringing = copy roster
+  _ = roster.settle(take call, :timed_out)
+  expect while_ringing.earliest_duty("ada") == 1800
+  expect while_ringing.calls("ada") == [Call { at: 1200, was_in_rest: true, outcome: none }]
+}
+
+test "settling an older call last doesn't move the rest back" {
+  var roster = sample_roster()
+  first = roster.place_call("ada", at: 1100)
+  second = roster.call("ada", at: 1300, outcome: :declined) catch e { panic("{e}") }
+  expect roster.settle(take first, :timed_out).earliest_duty == 1900
+  expect second.earliest_duty == 1900
+  expect roster.calls("ada").map(call => call.outcome) == [:timed_out, :declined]
+}
+
+test "two calls can be placed in the same minute" {
+  var roster = sample_roster()
+  expect roster.call("ada", at: 1200) == roster.call("ada", at: 1200)
+}
+
+test "a call or a rest that's dated before the member's last call is refused" {
+  var roster = sample_roster()
+  _ = roster.call("ada", at: 1650)
+  before = copy roster
+  expect roster.call("ada", at: 1500) fails :out_of_order(1650)
+  expect roster.start_rest("ada", start: 1649, minimum: 600) fails :out_of_order(1650)
+  expect roster == before
+
+  roster.start_rest("ada", start: 1650, minimum: 600)
+  expect not roster.call("ben", at: 1500).was_in_rest
+}
+
+test "a call in a rest that has been replaced isn't passed as harmless" {
+  var roster = sample_roster()
+  roster.start_rest("ada", start: 2400, minimum: 600)
+  expect roster.call("ada", at: 1599) fails :out_of_order(1600)
+  expect not roster.call("ada", at: 1600).was_in_rest
+}
+
+test "a call is refused if the restarted rest would end too late to count" {
+  var roster = sample_roster()
+  roster.start_rest("ada", start: Int.max_value() - 600, minimum: 600)
+  before = copy roster
+  expect roster.call("ada", at: Int.max_value() - 1) fails :time_out_of_range
+  expect roster == before
+  expect not roster.call("ada", at: Int.max_value()).was_in_rest
+}
+
+test "a roster isn't waiting for another roster's call" {
+  var roster = sample_roster()
+  other = sample_roster()
+  call = roster.place_call("ada", at: 1200)
+  answers = (roster.is_waiting_for(call), other.is_waiting_for(call))
+  _ = roster.settle(take call, :accepted)
+  expect answers == (true, false)
 }
