@@ -224,6 +224,20 @@ pub fn Roster.earliest_duty(self, name: Str) -> Minute? fails Refusal {
   @rest(name)?.end()
 }
 
+// Returns the first minute, at or after `from`, at which a call can be placed to the member without
+// disturbing their rest. Another call or a new rest can change the answer.
+pub fn Roster.next_call_time(self, name: Str, from: Minute) -> Minute fails Refusal {
+  claim succeeds == @members.has(name)
+  claim if succeeds { result >= from and @members[name].is_free_for_call(result) }
+  claim if succeeds {
+    every earlier in from..result { not @members[name].is_free_for_call(earlier) }
+  }
+
+  member = @members.get(name) else fail :unknown_member
+  at = max(from, member.closed_before)
+  if member.rest is some(rest) and rest.protects(at) { rest.end() } else { at }
+}
+
 // The claims above are written in terms of these definitions.
 
 spec fn Member.allows_rest(self, start: Minute, minimum: Int) -> Bool {
@@ -242,6 +256,10 @@ spec fn Member.is_resting(self, at: Minute) -> Bool {
 spec fn Member.allows_call(self, at: Minute) -> Bool {
   at >= @closed_before
     and if @is_resting(at) and @rest is some(rest) { at + rest.minimum <= Int.max_value() }
+}
+
+spec fn Member.is_free_for_call(self, at: Minute) -> Bool {
+  @allows_call(at) and not @is_resting(at)
 }
 
 spec fn Roster.differs_only_in(self, name: Str, before: Roster) -> Bool {

@@ -28,6 +28,7 @@ test "a misspelled name isn't taken for a member who is free" {
   expect roster.earliest_duty(name) fails :unknown_member
   expect roster.call(name, at: 1200) fails :unknown_member
   expect roster.calls(name) fails :unknown_member
+  expect roster.next_call_time(name, from: 1200) fails :unknown_member
 }
 
 test "adding a member again doesn't wipe out their rest" {
@@ -138,4 +139,25 @@ test "a roster isn't waiting for another roster's call" {
   answers = (roster.is_waiting_for(call), other.is_waiting_for(call))
   _ = roster.settle(take call, :accepted)
   expect answers == (true, false)
+}
+
+test "the next call time is now, or else the end of the rest" {
+  roster = sample_roster()
+  expect roster.next_call_time("ada", from: each(1000, 1599, 1600)) == 1600
+  expect roster.next_call_time("ada", from: 999) == 999
+  expect roster.next_call_time("ada", from: 1601) == 1601
+  expect roster.next_call_time("ben", from: 1200) == 1200
+}
+
+test "the next call time isn't in the part of a rest that came before a restart" {
+  var roster = sample_roster()
+  _ = roster.call("ada", at: 1300)
+  expect roster.next_call_time("ada", from: each(999, 1100, 1300, 1600)) == 1900
+}
+
+test "the next call time isn't in a rest that has been replaced" {
+  var roster = sample_roster()
+  (start, next) = each((2400, 1600), (1600, 2200), (1300, 1900))
+  roster.start_rest("ada", start, minimum: 600)
+  expect roster.next_call_time("ada", from: 1100) == next
 }
