@@ -62,6 +62,13 @@ type Member { rest: Rest? = none, calls: List<Call> = [], closed_before: Minute 
   }
 
 pub type Roster { members: Map<Text, Member> }
+  claim every pub method {
+    every name, before in old @members {
+      @members.get(name) is some(after)
+        and after.keeps_rest_of(before)
+        and after.keeps_calls_of(before)
+    }
+  }
 
 pub fn Roster.new() -> Roster {
   claim result.members.is_empty()
@@ -260,6 +267,26 @@ spec fn Member.allows_call(self, at: Minute) -> Bool {
 
 spec fn Member.is_free_for_call(self, at: Minute) -> Bool {
   @allows_call(at) and not @is_resting(at)
+}
+
+// The earliest duty time hasn't moved earlier.
+spec fn Member.keeps_rest_of(self, before: Member) -> Bool {
+  if before.rest is some(was) {
+    @rest is some(rest) and rest.start + rest.minimum >= was.start + was.minimum
+  }
+}
+
+// No call has been lost, and none has changed except by getting its first outcome.
+spec fn Member.keeps_calls_of(self, before: Member) -> Bool {
+  @calls.size >= before.calls.size and every index, was in before.calls {
+    @calls[index] == Call { ..was, outcome: was.outcome else @calls[index].outcome }
+  }
+}
+
+internal spec fn Roster.logged(self, call: PlacedCall) -> Call {
+  require @is_waiting_for(call)
+
+  @members[call.member].calls[call.index]
 }
 
 spec fn Roster.differs_only_in(self, name: Str, before: Roster) -> Bool {

@@ -1,0 +1,58 @@
+// Laws about several calls in a row. This file is only here for its proofs.
+
+// This makes each function prove that `settle` is only given a call that the roster is waiting for.
+must only panic explicitly
+
+import ./crew_rest { Minute, Outcome, Roster }
+
+// A dispatcher who waits for the time that was given is never refused, and disturbs nobody.
+pub fn call_when_told(edit roster: Roster, name: Str, from: Minute, outcome: Outcome) -> Bool {
+  claim succeeds and result
+
+  rest_before = roster.rest(name) catch _ { return true }
+  call = roster.place_call(name, roster.next_call_time(name, from))
+  report = roster.settle(take call, outcome)
+  not report.was_in_rest and roster.rest(name) == rest_before
+}
+
+// A member who is called before they're due for duty, once their rest has begun, gets the whole of
+// their minimum rest after that call.
+pub fn call_during_rest(edit roster: Roster, name: Str, at: Minute, outcome: Outcome) -> Bool {
+  claim succeeds and result
+
+  rest = (roster.rest(name) catch _ { return true }) else return true
+  due = roster.earliest_duty(name) else return false
+  if at < rest.start or at >= due { return true }
+  call = roster.place_call(name, at) catch _ { return true }
+  report = roster.settle(take call, outcome)
+  duty = roster.earliest_duty(name) else return false
+  report.was_in_rest and report.earliest_duty == duty and i128(duty) - at == rest.minimum
+}
+
+pub type Step = add_member(Text) | start_rest(Text, Minute, Int) | call(Text, Minute, Outcome)
+
+// A call can always be settled, whatever happens to the roster while the phone rings, and its
+// report says whether the member was resting when it was placed.
+pub fn settle_later(edit roster: Roster, name: Str, at: Minute, meanwhile: [Step]) -> Bool {
+  claim result
+
+  rest = roster.rest(name) catch _ { return true }
+  was_resting = rest?.protects(at) else false
+  call = roster.place_call(name, at) catch _ { return true }
+  for step in meanwhile {
+    invariant roster.is_waiting_for(call) and roster.logged(call).was_in_rest == was_resting
+
+    match step {
+      :add_member(other) => roster.add_member(other) catch _ { continue }
+      :start_rest(other, start, minimum) => roster.start_rest(other, start, minimum) catch _ {
+        continue
+      }
+      :call(other, other_at, outcome) => {
+        other_call = roster.place_call(other, other_at) catch _ { continue }
+        _ = roster.settle(take other_call, outcome)
+      }
+    }
+  }
+
+  roster.settle(take call, :timed_out).was_in_rest == was_resting
+}
