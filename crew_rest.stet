@@ -200,7 +200,7 @@ pub fn Roster.settle(edit self, take call: PlacedCall, outcome: Outcome) -> Repo
 }
 
 // Returns every call that's been placed to the member, oldest first.
-pub fn Roster.calls(self, name: Str) -> [Call] fails Refusal {
+pub fn Roster.calls(self, name: Str) -> List<Call> fails Refusal {
   claim succeeds == @members.has(name)
   claim if succeeds { result == @members[name].calls }
 

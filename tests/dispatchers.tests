@@ -1,0 +1,43 @@
+// Several dispatchers share one roster, and their calls ring at the same time.
+import crew_rest { Outcome, Roster }
+import tasks
+
+shared port Office = Roster { place_call, settle, calls, earliest_duty }
+
+fn minute_now(opened: MonotonicTime) -> Int { (Clock.monotonic() - opened).seconds() / 60 }
+
+// Calls Ada after a delay, and lets the phone ring for a while. Returns the time of the call.
+fn dispatch(opened: MonotonicTime, delay: Duration, ringing: Duration, outcome: Outcome) -> Int {
+  _ = tasks.sleep(delay)
+  call = Office.place_call("ada", at: minute_now(opened))
+  _ = tasks.sleep(ringing)
+  report = Office.settle(take call, outcome)
+  expect report.was_in_rest and report.outcome == outcome
+  report.at
+}
+
+test "overlapping calls each end their own way, and the rest runs from the last to be placed" {
+  var roster = Roster.new()
+  roster.add_member("ada")
+  roster.start_rest("ada", start: 0, minimum: 600)
+  plans: List<(Duration, Duration, Outcome)> = [
+    (1m, 9m, :timed_out),
+    (2m, 4m, :declined),
+    (3m, 1m, :accepted),
+  ]
+
+  with Office = take roster {
+    simulate(() => {
+      opened = Clock.monotonic()
+      times =
+        tasks.map(plans, ((delay, ringing, outcome)) => dispatch(opened, delay, ringing, outcome))
+      calls = Office.calls("ada")
+      expect calls.size == 3
+      for index, (_, _, outcome) in plans {
+        expect calls.count(call => call.at == times[index] and call.outcome == outcome) == 1
+      }
+
+      expect Office.earliest_duty("ada") == times.max().map(last => last + 600)
+    })
+  }
+}
