@@ -1,3 +1,6 @@
+import sim
+import tasks
+
 // Ada rests from minute 1000 until minute 1600, and Ben has never had a rest.
 fn sample_roster() -> Roster {
   var roster = Roster.new()
@@ -160,4 +163,13 @@ test "the next call time isn't in a rest that has been replaced" {
   (start, next) = each((2400, 1600), (1600, 2200), (1300, 1900))
   roster.start_rest("ada", start, minimum: 600)
   expect roster.next_call_time("ada", from: 1100) == next
+}
+
+test "settling a call on a roster that isn't waiting for it panics" {
+  sim.allow_panics(1)
+  expect tasks.isolated(() => {
+    var roster = sample_roster(), other = sample_roster()
+    call = roster.place_call("ada", at: 1200)
+    _ = other.settle(take call, :accepted)
+  }) fails tasks.StopReport { .. }
 }
