@@ -79,7 +79,11 @@ pub fn Roster.new() -> Roster {
 // Adds a member who has no rest yet. Names are compared exactly, so use a staff number or the like.
 pub fn Roster.add_member(edit self, name: Str) fails Refusal {
   claim fails == (old @members).has(name)
-  claim if succeeds { @members[name] == Member {} } else { identical(self, old self) }
+  claim if succeeds {
+    @members[name] == Member { rest: none, calls: [], closed_before: Int.min_value() }
+  }
+
+  claim if fails { identical(self, old self) }
   claim @differs_only_in(name, old self)
 
   if @members.has(name) { fail :already_a_member }
