@@ -13,3 +13,13 @@
 4. I'm never due for duty before my rest's start plus my minimum rest.
 5. The time that's given for calling me next is never inside my protected rest.
 6. My earliest duty time never moves earlier, and the rest that leads up to it has no call in the middle.
+
+## Other rules
+- Names are compared exactly, so "Ada" and "ada" are two members. Adding a name twice is refused.
+- Each rest has its own minimum, of at least one minute. Times can be negative.
+- A call in a rest's first minute is reported as inside it, though the start doesn't move.
+- Several calls to one member can share a minute, and a rest can start in the minute of the last call.
+- A rest can be entered before it begins. A call before its start is outside it, and the earliest duty time is already that rest's end.
+- A replaced rest counts as over at its end, or at the new rest's start if that's sooner.
+- A report gives the earliest duty time as it is at settling, so it includes later calls and rests.
+- Members and their call logs are never removed.
