@@ -43,6 +43,7 @@ Times are whole minutes from any origin that you choose. Use a count that doesn'
 - The methods that take a name fail with a `Refusal`, such as `:unknown_member`, and then change nothing.
 - **Enter each member's calls and rests in time order.** One that's dated before their last call is refused with `:out_of_order(earliest)`. So is a call that's dated before a replaced rest was over, so enter a member's next rest once their current one has ended.
 - Many calls can be open at once, and can be settled in any order. While you hold one, catch any failure and settle the call before you pass the failure on.
+- A roster can be moved, lent or shared between tasks, but not copied.
 - Settle a call on the roster that placed it. `settle` can't fail, but it panics if the roster isn't waiting for such a call.
 
 ## What's proved

@@ -61,7 +61,9 @@ type Member { rest: Rest? = none, calls: List<Call> = [], closed_before: Minute 
     }
   }
 
-pub type Roster { members: Map<Text, Member> }
+// A roster can't be copied. A copy would wait for the same open calls, and settling one there would
+// leave it without an outcome here.
+pub unique type Roster { members: Map<Text, Member> }
   claim every pub method {
     every name, before in old @members {
       @members.get(name) is some(after)

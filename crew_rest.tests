@@ -51,14 +51,14 @@ test "a rest can't be moved earlier or cut short" {
   var roster = sample_roster()
   (start, minimum) = each((999, 700), (1000, 599), (1200, 399), (0, 600))
   expect roster.start_rest("ada", start, minimum) fails :would_move_rest_earlier(_)
-  expect roster == sample_roster()
+  expect roster.members == sample_roster().members
 }
 
 test "an empty rest, or one that ends too late to count, is refused" {
   var roster = sample_roster()
   expect roster.start_rest("ben", start: 0, minimum: each(0, -600)) fails :minimum_not_positive
   expect roster.start_rest("ben", start: Int.max_value(), minimum: 1) fails :time_out_of_range
-  expect roster == sample_roster()
+  expect roster.members == sample_roster().members
 }
 
 test "a call inside rest restarts it, however the call ends" {
@@ -87,10 +87,10 @@ test "a restarted rest is protected too" {
 test "the duty time moves while the phone is still ringing" {
   var roster = sample_roster()
   call = roster.place_call("ada", at: 1200)
-  while_ringing = copy roster
+  (duty, calls) = (roster.earliest_duty("ada"), roster.calls("ada")) catch e { panic("{e}") }
   _ = roster.settle(take call, :timed_out)
-  expect while_ringing.earliest_duty("ada") == 1800
-  expect while_ringing.calls("ada") == [Call { at: 1200, was_in_rest: true, outcome: none }]
+  expect duty == 1800
+  expect calls == [Call { at: 1200, was_in_rest: true, outcome: none }]
 }
 
 test "settling an older call last doesn't move the rest back" {
@@ -110,10 +110,10 @@ test "two calls can be placed in the same minute" {
 test "a call or a rest that's dated before the member's last call is refused" {
   var roster = sample_roster()
   _ = roster.call("ada", at: 1650)
-  before = copy roster
+  before = copy roster.members
   expect roster.call("ada", at: 1500) fails :out_of_order(1650)
   expect roster.start_rest("ada", start: 1649, minimum: 600) fails :out_of_order(1650)
-  expect roster == before
+  expect roster.members == before
 
   roster.start_rest("ada", start: 1650, minimum: 600)
   expect not roster.call("ben", at: 1500).was_in_rest
@@ -129,9 +129,9 @@ test "a call in a rest that has been replaced isn't passed as harmless" {
 test "a call is refused if the restarted rest would end too late to count" {
   var roster = sample_roster()
   roster.start_rest("ada", start: Int.max_value() - 600, minimum: 600)
-  before = copy roster
+  before = copy roster.members
   expect roster.call("ada", at: Int.max_value() - 1) fails :time_out_of_range
-  expect roster == before
+  expect roster.members == before
   expect not roster.call("ada", at: Int.max_value()).was_in_rest
 }
 
