@@ -1,5 +1,6 @@
 #!/bin/sh
-# A program that uses the package must only build if it settles each call exactly once.
+# A program that uses the package must only build if it settles each call exactly once, and leaves
+# the roster's records to the roster.
 set -e
 
 mkdir -p tmp/misuse
@@ -54,3 +55,26 @@ refused unmet-trait "var other = copy roster; $settle_on_other"
 refused use-after-move "var other = roster; $settle_on_other; $use_roster"
 refused unmet-trait "var other = List.filled(2, roster).remove(0); $settle_on_other"
 refused unmet-trait "var other = Frozen.of(roster).into_owned(); $settle_on_other"
+
+# A call can't be lost inside something that holds it.
+refused not-finished 'var ringing = List<crew_rest.PlacedCall>(); ringing.push(take call)'
+refused not-finished 'var ringing: crew_rest.PlacedCall? = take call; ringing = none'
+
+# A call can be read, but not changed into another one, and only a roster can make one.
+settle_held='_ = roster.settle(take held, :accepted)'
+forged='crew_rest.PlacedCall { member: "ada", at: 0, index: 0 }'
+
+accepted "var held = take call; _ = (held.member.size, held.at); $settle_held"
+refused private-field "var held = take call; held.at = 1; $settle_held"
+refused private-field "var held = take call; held.member = \"ben\"; $settle_held"
+refused private-field "var held = take call; held.index = 1; $settle_held"
+refused private-field "$settle; held = $forged; $settle_held"
+
+# Only the roster's methods can change its members, and a rest can't be changed or made up.
+get_rest='roster.start_rest("ada", 0, 600); var rest = roster.rest("ada") else panic("no rest")'
+
+accepted "$settle; $get_rest; rest = roster.rest(\"ada\") else rest; _ = (rest.start, rest.minimum)"
+refused private-field "$settle; $get_rest; rest.start = -1; _ = rest.end()"
+refused private-field "$settle; $get_rest; rest.minimum = 1; _ = rest.end()"
+refused not-public "$settle; _ = crew_rest.Rest.of(0, 1)"
+refused private-field "$settle; roster.members.clear()"
