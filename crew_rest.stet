@@ -171,6 +171,8 @@ pub fn Roster.place_call(edit self, name: Str, at: Minute) -> PlacedCall fails R
 
 // Says whether the call is an unsettled one of this roster's.
 pub fn Roster.is_waiting_for(self, call: PlacedCall) -> Bool {
+  claim result == (@members.get(call.member) is some(called) and called.has_open(call))
+
   member = @members.get(call.member) else return false
   member.calls.get(call.index) is some(logged) and logged.at == call.at and logged.outcome is none
 }
@@ -182,6 +184,10 @@ pub fn Roster.settle(edit self, take call: PlacedCall, outcome: Outcome) -> Repo
   spec name = old call.member
   spec before = (old @members)[name]
   spec placed = before.calls[old call.index]
+
+  // The report never disagrees with the log, as it would if another minute's call got the outcome.
+  claim @members[name].calls[old call.index]
+    == Call { at: result.at, was_in_rest: result.was_in_rest, outcome: result.outcome }
 
   claim result.at == old call.at and result.outcome == outcome
   claim result.was_in_rest == placed.was_in_rest
@@ -273,6 +279,13 @@ spec fn Member.allows_call(self, at: Minute) -> Bool {
 
 spec fn Member.is_free_for_call(self, at: Minute) -> Bool {
   @allows_call(at) and not @is_resting(at)
+}
+
+// The log has an unsettled call at this one's place and minute.
+spec fn Member.has_open(self, call: PlacedCall) -> Bool {
+  any index, logged in @calls {
+    (index, logged.at, logged.outcome) == (call.index, call.at, none)
+  }
 }
 
 // The earliest duty time hasn't moved earlier.

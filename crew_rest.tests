@@ -144,6 +144,28 @@ test "a roster isn't waiting for another roster's call" {
   expect answers == (true, false)
 }
 
+test "a roster doesn't take another's call for an open one of its own that's nearly the same" {
+  // Its own call differs in just one way: the member, the minute or the place in the log.
+  (name, at, earlier_calls) =
+    each(("ben", 1200, 0), ("ada", 1199, 0), ("ada", 1201, 0), ("ada", 1200, 1))
+  var roster = sample_roster(), other = sample_roster()
+  for _ in 0..earlier_calls { _ = other.call(name, at) }
+  call = roster.place_call("ada", at: 1200)
+  own = other.place_call(name, at) catch e { panic("{e}") }
+  answers = (other.is_waiting_for(own), other.is_waiting_for(call), roster.is_waiting_for(own))
+  _ = roster.settle(take call, :accepted)
+  _ = other.settle(take own, :accepted)
+  expect answers == (true, false, false)
+}
+
+test "a roster that has no such member isn't waiting for a call" {
+  var roster = sample_roster()
+  call = roster.place_call("ada", at: 1200)
+  is_waiting = Roster.new().is_waiting_for(call)
+  _ = roster.settle(take call, :accepted)
+  expect not is_waiting
+}
+
 test "the next call time is now, or else the end of the rest" {
   roster = sample_roster()
   expect roster.next_call_time("ada", from: each(1000, 1599, 1600)) == 1600
@@ -171,5 +193,20 @@ test "settling a call on a roster that isn't waiting for it panics" {
     var roster = sample_roster(), other = sample_roster()
     call = roster.place_call("ada", at: 1200)
     _ = other.settle(take call, :accepted)
+  }) fails tasks.StopReport { .. }
+}
+
+test "swapping two rosters' calls from different minutes panics" {
+  sim.allow_panics(1)
+  expect tasks.isolated(() => {
+    var roster = sample_roster(), other = sample_roster()
+    call = roster.place_call("ada", at: 1200)
+    later = other.place_call("ada", at: 1700) catch _ {
+      _ = roster.settle(take call, :accepted)
+      return
+    }
+
+    _ = other.settle(take call, :accepted)
+    _ = roster.settle(take later, :declined)
   }) fails tasks.StopReport { .. }
 }
