@@ -50,6 +50,7 @@ Times are whole minutes from any origin that you choose. Use a count that doesn'
 These hold for every time and every minimum rest:
 - A call inside a member's rest sets the rest's start to the call's time and keeps its minimum. A call outside it, or to somebody else, leaves the rest as it was.
 - A call is refused only if the member is unknown, it's out of order, or the restarted rest would end past the largest Int. A refused request changes nothing.
+- A refusal's reason is true, and the rest or the minute that it holds is the member's own.
 - The earliest duty time is exactly the rest's start plus its minimum, and it never moves earlier. No logged call lies strictly between that start and that time.
 - The next call time is outside the member's rest, and is the first such minute from `from` that's in order. A call that's placed then, with nothing changed in between, is never refused, and leaves the rest alone.
 - A placed call can still be settled after other calls, rests and members have been added. Its report says whether it was in rest when it was placed. Settling logs the given outcome and changes nothing else, and no logged call or outcome is ever lost or rewritten.
@@ -58,4 +59,4 @@ The compiler enforces that each call is settled exactly once, unless your progra
 
 `settle` checks at run time that the roster is waiting for the call. It can't tell apart two rosters that have an open call to the same member, at the same minute and the same place in the log.
 
-Which `Refusal` you get is only tested, and so is sharing a roster between tasks. The tests also compare the package with a model that lists each protected minute.
+A refusal's text is only tested, and so is sharing a roster between tasks. The tests also compare the package with a model that lists each protected minute.

@@ -80,7 +80,7 @@ pub fn Roster.new() -> Roster {
 
 // Adds a member who has no rest yet. Names are compared exactly, so use a staff number or the like.
 pub fn Roster.add_member(edit self, name: Str) fails Refusal {
-  claim fails == (old @members).has(name)
+  claim if (old @members).has(name) { fails :already_a_member } else { succeeds }
   claim if succeeds {
     @members[name] == Member { rest: none, calls: [], closed_before: Int.min_value() }
   }
@@ -108,6 +108,15 @@ pub fn Roster.start_rest(edit self, name: Str, start: Minute, minimum: Int) fail
         } else {
           before.closed_before
         }
+  }
+
+  // The reason that's given for a refusal is true.
+  claim if fails refusal {
+    if (old @members).get(name) is some(before) {
+      before.has_reason_to_refuse_rest(refusal, start, minimum)
+    } else {
+      refusal is :unknown_member
+    }
   }
 
   claim if fails { identical(self, old self) }
@@ -151,6 +160,15 @@ pub fn Roster.place_call(edit self, name: Str, at: Minute) -> PlacedCall fails R
 
   claim if succeeds {
     result.member == name and result.at == at and @is_waiting_for(result)
+  }
+
+  // The reason that's given for a refusal is true.
+  claim if fails refusal {
+    if (old @members).get(name) is some(before) {
+      before.has_reason_to_refuse_call(refusal, at)
+    } else {
+      refusal is :unknown_member
+    }
   }
 
   claim if fails { identical(self, old self) }
@@ -213,7 +231,7 @@ pub fn Roster.settle(edit self, take call: PlacedCall, outcome: Outcome) -> Repo
 
 // Returns every call that's been placed to the member, oldest first.
 pub fn Roster.calls(self, name: Str) -> List<Call> fails Refusal {
-  claim succeeds == @members.has(name)
+  claim if @members.has(name) { succeeds } else { fails :unknown_member }
   claim if succeeds { result == @members[name].calls }
 
   member = @members.get(name) else fail :unknown_member
@@ -222,7 +240,7 @@ pub fn Roster.calls(self, name: Str) -> List<Call> fails Refusal {
 
 // Returns the member's latest rest, or none if they've never had one.
 pub fn Roster.rest(self, name: Str) -> Rest? fails Refusal {
-  claim succeeds == @members.has(name)
+  claim if @members.has(name) { succeeds } else { fails :unknown_member }
   claim if succeeds { result == @members[name].rest }
 
   member = @members.get(name) else fail :unknown_member
@@ -231,7 +249,7 @@ pub fn Roster.rest(self, name: Str) -> Rest? fails Refusal {
 
 // Returns the first minute at which the member may go on duty, or none if they've never had a rest.
 pub fn Roster.earliest_duty(self, name: Str) -> Minute? fails Refusal {
-  claim succeeds == @members.has(name)
+  claim if @members.has(name) { succeeds } else { fails :unknown_member }
   claim if succeeds {
     if @members[name].rest is some(rest) {
       result is some(duty) and duty == rest.start + rest.minimum
@@ -246,7 +264,7 @@ pub fn Roster.earliest_duty(self, name: Str) -> Minute? fails Refusal {
 // Returns the first minute, at or after `from`, at which a call can be placed to the member without
 // disturbing their rest. Another call or a new rest can change the answer.
 pub fn Roster.next_call_time(self, name: Str, from: Minute) -> Minute fails Refusal {
-  claim succeeds == @members.has(name)
+  claim if @members.has(name) { succeeds } else { fails :unknown_member }
   claim if succeeds { result >= from and @members[name].is_free_for_call(result) }
   claim if succeeds {
     every earlier in from..result { not @members[name].is_free_for_call(earlier) }
@@ -275,6 +293,31 @@ spec fn Member.is_resting(self, at: Minute) -> Bool {
 spec fn Member.allows_call(self, at: Minute) -> Bool {
   at >= @closed_before
     and if @is_resting(at) and @rest is some(rest) { at + rest.minimum <= Int.max_value() }
+}
+
+spec fn Member.has_reason_to_refuse_rest(
+  self,
+  reason: Refusal,
+  start: Minute,
+  minimum: Int,
+) -> Bool {
+  match reason {
+    :minimum_not_positive => minimum <= 0
+    :time_out_of_range => start + minimum > Int.max_value()
+    :out_of_order(earliest) => earliest == @closed_before and start < earliest
+    :would_move_rest_earlier(own) =>
+      @rest == own and (start < own.start or start + minimum < own.start + own.minimum)
+    :unknown_member | :already_a_member => false
+  }
+}
+
+spec fn Member.has_reason_to_refuse_call(self, reason: Refusal, at: Minute) -> Bool {
+  match reason {
+    :out_of_order(earliest) => earliest == @closed_before and at < earliest
+    :time_out_of_range =>
+      @is_resting(at) and @rest is some(rest) and at + rest.minimum > Int.max_value()
+    else => false
+  }
 }
 
 spec fn Member.is_free_for_call(self, at: Minute) -> Bool {

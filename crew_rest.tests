@@ -50,7 +50,11 @@ test "a rest can be moved later, made longer, or followed by a shorter one" {
 test "a rest can't be moved earlier or cut short" {
   var roster = sample_roster()
   (start, minimum) = each((999, 700), (1000, 599), (1200, 399), (0, 600))
-  expect roster.start_rest("ada", start, minimum) fails :would_move_rest_earlier(_)
+  expect roster.start_rest("ada", start, minimum) fails :would_move_rest_earlier(Rest {
+    start: 1000,
+    minimum: 600,
+  })
+
   expect roster.members == sample_roster().members
 }
 
@@ -59,6 +63,28 @@ test "an empty rest, or one that ends too late to count, is refused" {
   expect roster.start_rest("ben", start: 0, minimum: each(0, -600)) fails :minimum_not_positive
   expect roster.start_rest("ben", start: Int.max_value(), minimum: 1) fails :time_out_of_range
   expect roster.members == sample_roster().members
+}
+
+test "a refused rest's message gives the start and the end of the rest that the member has" {
+  var roster = sample_roster()
+  message = {
+    roster.start_rest("ada", start: 900, minimum: 500)
+    ""
+  } catch e {
+    "{e}"
+  }
+
+  expect message == "a new rest can't start before minute 1000 or end before minute 1600"
+}
+
+fn message_of(refusal: Refusal) -> Text { "{refusal}" }
+
+test message_of {
+  :unknown_member       => "that member isn't on the roster"
+  :already_a_member     => "that member is already on the roster"
+  :minimum_not_positive => "a minimum rest has to be at least one minute"
+  :out_of_order(1650)   => "that member's record is closed before minute 1650"
+  :time_out_of_range    => "the rest would end after the last minute that can be counted"
 }
 
 test "a call inside rest restarts it, however the call ends" {
