@@ -11,7 +11,7 @@
 2. A call during my protected rest restarts it at the time of the call, however the call ends, so I still get my full minimum rest.
 3. A call outside my protected rest, or to somebody else, leaves my rest as it was.
 4. I'm never due for duty before my rest's start plus my minimum rest.
-5. The time that's given for calling me next is never inside my protected rest.
+5. The time that's given for calling me next is never inside my protected rest, even one that has since been restarted or replaced.
 6. My earliest duty time never moves earlier, and the rest that leads up to it has no call in the middle.
 
 ## Other rules

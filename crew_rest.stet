@@ -68,6 +68,7 @@ pub unique type Roster { members: Map<Text, Member> }
     every name, before in old @members {
       @members.get(name) is some(after)
         and after.keeps_rest_of(before)
+        and after.keeps_protection_of(before)
         and after.keeps_calls_of(before)
     }
   }
@@ -338,6 +339,14 @@ spec fn Member.keeps_rest_of(self, before: Member) -> Bool {
   }
 }
 
+// A minute that was protected or closed still is, so a call then is never passed as harmless, even
+// once its rest has been restarted or replaced.
+spec fn Member.keeps_protection_of(self, before: Member) -> Bool {
+  every minute: Minute {
+    if @is_free_for_call(minute) { before.is_free_for_call(minute) }
+  }
+}
+
 // No call has been lost, and none has changed except by getting its first outcome.
 spec fn Member.keeps_calls_of(self, before: Member) -> Bool {
   @calls.size >= before.calls.size and every index, was in before.calls {
@@ -349,6 +358,10 @@ internal spec fn Roster.logged(self, call: PlacedCall) -> Call {
   require @is_waiting_for(call)
 
   @members[call.member].calls[call.index]
+}
+
+internal spec fn Roster.guards_minute(self, name: Str, at: Minute) -> Bool {
+  @members.get(name) is some(member) and not member.is_free_for_call(at)
 }
 
 spec fn Roster.differs_only_in(self, name: Str, before: Roster) -> Bool {

@@ -31,6 +31,17 @@ pub fn call_during_rest(edit roster: Roster, name: Str, at: Minute, outcome: Out
 
 pub type Step = add_member(Text) | start_rest(Text, Minute, Int) | call(Text, Minute, Outcome)
 
+fn take_step(edit roster: Roster, step: Step) {
+  match step {
+    :add_member(name) => roster.add_member(name)
+    :start_rest(name, start, minimum) => roster.start_rest(name, start, minimum)
+    :call(name, at, outcome) => {
+      call = roster.place_call(name, at)
+      _ = roster.settle(take call, outcome)
+    }
+  }
+}
+
 // A call can always be settled, whatever happens to the roster while the phone rings, and its
 // report says whether the member was resting when it was placed.
 pub fn settle_later(edit roster: Roster, name: Str, at: Minute, meanwhile: [Step]) -> Bool {
@@ -42,17 +53,32 @@ pub fn settle_later(edit roster: Roster, name: Str, at: Minute, meanwhile: [Step
   for step in meanwhile {
     invariant roster.is_waiting_for(call) and roster.logged(call).was_in_rest == was_resting
 
-    match step {
-      :add_member(other) => roster.add_member(other) catch _ { continue }
-      :start_rest(other, start, minimum) => roster.start_rest(other, start, minimum) catch _ {
-        continue
-      }
-      :call(other, other_at, outcome) => {
-        other_call = roster.place_call(other, other_at) catch _ { continue }
-        _ = roster.settle(take other_call, outcome)
-      }
-    }
+    take_step(edit roster, step) catch _ { continue }
   }
 
   roster.settle(take call, :timed_out).was_in_rest == was_resting
+}
+
+// Once a minute has been part of a member's rest, it's never given as the time to call them, and a
+// call at that minute is never reported as harmless, whatever has happened since.
+pub fn once_protected(
+  edit roster: Roster,
+  name: Str,
+  at: Minute,
+  since: [Step],
+  from: Minute,
+) -> Bool {
+  claim succeeds and result
+
+  rest = (roster.rest(name) catch _ { return true }) else return true
+  if not rest.protects(at) { return true }
+  for step in since {
+    invariant roster.guards_minute(name, at)
+
+    take_step(edit roster, step) catch _ { continue }
+  }
+
+  if roster.next_call_time(name, from) == at { return false }
+  call = roster.place_call(name, at) catch _ { return true }
+  roster.settle(take call, :timed_out).was_in_rest
 }
