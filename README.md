@@ -55,6 +55,7 @@ These hold for every time and every minimum rest:
 - The next call time is outside the member's rest, and is the first such minute from `from` that's in order. A call that's placed then, with nothing changed in between, is never refused, and leaves the rest alone.
 - Once a minute has been in a member's rest, it's never given as their next call time, and a call at it is never reported as outside rest, even after that rest has been restarted or replaced.
 - A placed call can still be settled after other calls, rests and members have been added. Its report says whether it was in rest when it was placed. Settling logs the given outcome and changes nothing else, and no logged call or outcome is ever lost or rewritten.
+- Two calls that are open at once can be settled in either order, and each is logged with its own outcome.
 
 The compiler enforces that each call is settled exactly once, unless your program panics, is stopped or never gets that far. The call then stays in the log with no outcome, and its restart still counts.
 

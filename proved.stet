@@ -82,3 +82,35 @@ pub fn once_protected(
   call = roster.place_call(name, at) catch _ { return true }
   roster.settle(take call, :timed_out).was_in_rest
 }
+
+pub data Ring { name: Text, at: Minute, outcome: Outcome }
+
+// Two calls that ring at once, to the same member or not, can be settled in either order, and the
+// log ends up with each one's own minute and outcome.
+pub fn ring_together(edit roster: Roster, first: Ring, second: Ring, is_reversed: Bool) -> Bool {
+  claim succeeds and result
+
+  first_index = roster.calls(first.name).size catch _ { return true }
+  first_call = roster.place_call(first.name, first.at) catch _ { return true }
+  (second_index, second_call) = {
+    (roster.calls(second.name).size, roster.place_call(second.name, second.at))
+  } catch _ {
+    _ = roster.settle(take first_call, first.outcome)
+    return is_logged(roster, first, first_index)
+  }
+
+  if is_reversed {
+    _ = roster.settle(take second_call, second.outcome)
+    _ = roster.settle(take first_call, first.outcome)
+  } else {
+    _ = roster.settle(take first_call, first.outcome)
+    _ = roster.settle(take second_call, second.outcome)
+  }
+
+  is_logged(roster, first, first_index) and is_logged(roster, second, second_index)
+}
+
+fn is_logged(roster: Roster, ring: Ring, index: Size) -> Bool {
+  logged = roster.calls(ring.name).get(index) else return false
+  logged.at == ring.at and logged.outcome == ring.outcome
+}
