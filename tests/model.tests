@@ -1,11 +1,23 @@
 // Compares the package with a model that lists every protected minute. Times are few and rests are
 // short, so that steps often tie, overlap and come out of order.
-import crew_rest { Call, Outcome, PlacedCall, Report, Roster }
+import crew_rest { Call, Outcome, PlacedCall, Refusal, Report, Roster }
 
 type Name = ada | ben
 type Time = Int where -5 <= it <= 30
 type Length = Int where 0 <= it <= 12
 type Step = rest(Name, Time, Length) | place(Name, Time) | settle(u8, Outcome)
+
+// A Refusal can hold a Rest, which only the package can make, so the model has its own answers.
+type Answer = allowed | empty | out_of_order(Int) | earlier_than(List<Int>)
+
+fn answer_of(refusal: Refusal) -> Answer {
+  match refusal {
+    :minimum_not_positive => :empty
+    :out_of_order(earliest) => :out_of_order(earliest)
+    :would_move_rest_earlier(rest) => :earlier_than(minutes_from(rest.start, rest.minimum))
+    else => panic("no step should be refused with: {refusal}")
+  }
+}
 
 type Model { protected: List<Int> = [], calls: List<Call> = [], rests_stopped: List<Int> = [] }
 
@@ -13,6 +25,12 @@ fn minutes_from(start: Int, count: Int) -> List<Int> { List.filled_by(count, n =
 
 fn Model.is_in_order(self, at: Int) -> Bool {
   @calls.all(call => call.at <= at) and @rests_stopped.all(stop => stop <= at)
+}
+
+fn Model.first_in_order(self, from: Int) -> Int {
+  var at = from
+  while not @is_in_order(at) { at += 1 }
+  at
 }
 
 fn Model.earliest_duty(self) -> Int? { @protected.last().map(minute => minute + 1) }
@@ -23,23 +41,27 @@ fn Model.next_call_time(self, from: Int) -> Int {
   at
 }
 
-fn Model.rest(edit self, start: Int, minimum: Int) -> Bool {
-  if minimum == 0 or not @is_in_order(start) { return false }
+fn Model.rest(edit self, start: Int, minimum: Int) -> Answer {
+  if minimum == 0 { return :empty }
+  if not @is_in_order(start) { return :out_of_order(@first_in_order(start)) }
   if @protected.first() is some(first) {
-    if start < first or @protected.any(minute => minute >= start + minimum) { return false }
+    if start < first or @protected.any(minute => minute >= start + minimum) {
+      return :earlier_than(@protected)
+    }
+
     @rests_stopped.push(first + @protected.count(minute => minute < start))
   }
 
   @protected = minutes_from(start, minimum)
-  true
+  :allowed
 }
 
-fn Model.place(edit self, at: Int) -> Bool {
-  if not @is_in_order(at) { return false }
+fn Model.place(edit self, at: Int) -> Answer {
+  if not @is_in_order(at) { return :out_of_order(@first_in_order(at)) }
   was_in_rest = @protected.has(at)
   if was_in_rest { @protected = minutes_from(at, @protected.size) }
   @calls.push(Call { at, was_in_rest, outcome: none })
-  true
+  :allowed
 }
 
 type Ringing { call: PlacedCall, name: Name, index: Size }
@@ -70,25 +92,25 @@ test "a roster agrees with a list of protected minutes" (steps: List<Step>) {
   for step in steps {
     match step {
       :rest(name, start, minimum) => {
-        started = {
+        answer = {
           roster.start_rest(name.name, start, minimum)
-          true
-        } catch _ {
-          false
+          Answer.allowed
+        } catch refusal {
+          answer_of(refusal)
         }
 
-        expect started == models[Int(name)].rest(start, minimum)
+        expect answer == models[Int(name)].rest(start, minimum)
       }
       :place(name, at) => {
         index = models[Int(name)].calls.size
-        is_allowed = models[Int(name)].place(at)
-        call = roster.place_call(name.name, at) catch _ {
-          expect not is_allowed
+        expected = models[Int(name)].place(at)
+        call = roster.place_call(name.name, at) catch refusal {
+          expect answer_of(refusal) == expected
           continue
         }
 
         ringing.push(Ringing { call, name, index })
-        expect is_allowed
+        expect expected == :allowed
       }
       :settle(pick, outcome) => if not ringing.is_empty() {
         settle(edit roster, edit models, ringing.remove(Int(pick) % ringing.size), outcome)
