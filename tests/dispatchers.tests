@@ -1,5 +1,5 @@
 // Several dispatchers share one roster, and their calls ring at the same time.
-import crew_rest { Outcome, Roster }
+import crew_rest { Call, Outcome, Report, Roster }
 import tasks
 
 shared port Office = Roster { place_call, settle, calls, earliest_duty }
@@ -39,5 +39,42 @@ test "overlapping calls each end their own way, and the rest runs from the last 
 
       expect Office.earliest_duty("ada") == times.max().map(last => last + 600)
     })
+  }
+}
+
+// Calls Ada at a minute that was noted earlier, and so may be out of order by now.
+fn dispatch_at(at: Int) -> Report? {
+  _ = tasks.sleep(1m)
+  call = Office.place_call("ada", at) catch :out_of_order(earliest) {
+    expect earliest > at
+    return none
+  }
+
+  _ = tasks.sleep(1m)
+  Office.settle(take call, :accepted)
+}
+
+test "when dispatchers race, a call that's overtaken is refused and never moves the rest back" {
+  var roster = Roster.new()
+  roster.add_member("ada")
+  roster.start_rest("ada", start: 0, minimum: 600)
+  times: List<Int> = [20, 10, 30]
+
+  with Office = take roster {
+    simulate(() => {
+      reports = tasks.map(times, at => dispatch_at(at)).filter_map(report => report)
+      expect reports.all(report => report.was_in_rest)
+      expect Office.calls("ada") == reports
+        .sorted_by(report => report.at)
+        .map(report => Call { at: report.at, was_in_rest: true, outcome: :accepted })
+      expect Office.earliest_duty("ada") == 630
+    })
+  }
+}
+
+test "a shared roster passes its refusals on" {
+  with Office = Roster.new() {
+    expect Office.calls("ada") fails :unknown_member
+    expect Office.earliest_duty("ada") fails :unknown_member
   }
 }
