@@ -5,9 +5,10 @@
 2. **What about a call that's entered late?** Setting the rest's start to an earlier call's time would shorten the rest, and could put a later call inside it unnoticed. So each member's calls have to come in time order, and one that doesn't is refused.
 3. **Can a member have several rests planned?** SPEC.md speaks of one rest clock for each member, so a new rest replaces the last one. From then on, a call that's dated before the replaced rest was over is refused, and not passed as harmless.
 4. **Can a rest that was entered wrongly be taken back?** SPEC.md gives no way, so there's none. A rest can be moved later or made longer, but never the reverse.
+5. **Should each roster have an identity?** Two rosters can each have an open call to the same member, at the same minute and place in the log. A program that swaps those calls isn't stopped: each roster logs the other's outcome, and each report describes the wrong roster. Telling them apart would take an id from the caller or a random one, and either changes `Roster.new` for everyone, so it's left as it is.
 
 ## Rules that must always hold
-1. Every call that's placed ends as accepted, declined or timed out, and only once.
+1. Every call that's placed ends as accepted, declined or timed out, and only once. None is left open because it was settled on a copy of its roster.
 2. A call during my protected rest restarts it at the time of the call, however the call ends, so I still get my full minimum rest.
 3. A call outside my protected rest, or to somebody else, leaves my rest as it was.
 4. I'm never due for duty before my rest's start plus my minimum rest.

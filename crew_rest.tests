@@ -236,3 +236,16 @@ test "swapping two rosters' calls from different minutes panics" {
     _ = roster.settle(take later, :declined)
   }) fails tasks.StopReport { .. }
 }
+
+// This is the mix-up that `settle` can't see. See the open question in NOTES.md.
+test "swapping two rosters' matching calls swaps their outcomes, but leaves neither open" {
+  var roster = sample_roster(), other = sample_roster()
+  call = roster.place_call("ada", at: 1200)
+  twin = other.place_call("ada", at: 1200) catch e { panic("{e}") }
+  _ = other.settle(take call, :accepted)
+  is_still_waiting = other.is_waiting_for(twin)
+  _ = roster.settle(take twin, :declined)
+  expect not is_still_waiting
+  expect roster.calls("ada") == [Call { at: 1200, was_in_rest: true, outcome: :declined }]
+  expect other.calls("ada") == [Call { at: 1200, was_in_rest: true, outcome: :accepted }]
+}
