@@ -87,6 +87,10 @@ test message_of {
   :time_out_of_range    => "the rest would end after the last minute that can be counted"
 }
 
+test "a call can only end as accepted, declined or timed out" {
+  expect Outcome.all.map(outcome => outcome.name).join(" ") == "accepted declined timed_out"
+}
+
 test "a call inside rest restarts it, however the call ends" {
   var roster = sample_roster()
   at = each(1000, 1001, 1599)
