@@ -49,6 +49,7 @@ Times are whole minutes from any origin that you choose. Use a count that doesn'
 ## What's proved
 These hold for every time and every minimum rest:
 - A call inside a member's rest sets the rest's start to the call's time and keeps its minimum. A call outside it, or to somebody else, leaves the rest as it was.
+- A new rest is refused only if the member is unknown, or the rest is empty, is out of order, starts or ends earlier than their last one, or would end past the largest Int.
 - A call is refused only if the member is unknown, it's out of order, or the restarted rest would end past the largest Int. A refused request changes nothing.
 - A refusal's reason is true, and the rest or the minute that it holds is the member's own.
 - The earliest duty time is exactly the rest's start plus its minimum, and it never moves earlier. No logged call lies strictly between that start and that time.
@@ -57,8 +58,11 @@ These hold for every time and every minimum rest:
 - A placed call can still be settled after other calls, rests and members have been added. Its report says whether it was in rest when it was placed. Settling logs the given outcome and changes nothing else, and no logged call or outcome is ever lost or rewritten.
 - Two calls that are open at once can be settled in either order, and each is logged with its own outcome.
 
-The compiler enforces that each call is settled exactly once, unless your program panics, is stopped or never gets that far. The call then stays in the log with no outcome, and its restart still counts.
+Each proof is about one roster, and takes the times that you give it on trust.
 
-`settle` checks at run time that the roster is waiting for the call. It can't tell apart two rosters that have an open call to the same member, at the same minute and the same place in the log.
+## What's checked in other ways
+**The compiler** enforces that each call is settled exactly once, unless your program panics, is stopped or never gets that far. The call then stays in the log with no outcome, and its restart still counts. It also stops you from copying a roster, and from changing or making up a call or a rest. test/misuse.sh checks that such programs don't build.
 
-A refusal's text is only tested, and so is sharing a roster between tasks. The tests also compare the package with a model that lists each protected minute.
+**At run time,** `settle` checks that the roster is waiting for the call. That's proved to mean that its log has an unsettled call to the same member, at the same minute and the same place. Two rosters can both have one, and if you swap those calls, nothing notices: each roster logs the other's outcome, and each report describes the wrong roster.
+
+**Only tested** are a refusal's text, sharing a roster between tasks, the demo and the example above. If a request is wrong in several ways, the proof allows any of the true reasons. The tests also compare the package with a model that lists each protected minute.
