@@ -114,6 +114,14 @@ test "a restarted rest is protected too" {
   expect roster.call("ada", at: 2000).earliest_duty == 2600
 }
 
+test "a shorter rest that overlaps an unfinished one doesn't cut what a call restarts" {
+  var roster = sample_roster()
+  _ = roster.call("ada", at: 1500)  // Ada is now owed 600 minutes, until minute 2100.
+  (start, minimum) = each((1700, 480), (2099, 1))
+  roster.start_rest("ada", start, minimum) catch _ {}
+  expect roster.call("ada", at: 2099).earliest_duty == 2699
+}
+
 test "the duty time moves while the phone is still ringing" {
   var roster = sample_roster()
   call = roster.place_call("ada", at: 1200)
