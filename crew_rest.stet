@@ -68,6 +68,7 @@ pub unique type Roster { members: Map<Text, Member> }
     every name, before in old @members {
       @members.get(name) is some(after)
         and after.keeps_rest_of(before)
+        and after.keeps_minimum_of(before)
         and after.keeps_protection_of(before)
         and after.keeps_calls_of(before)
     }
@@ -339,6 +340,17 @@ spec fn Member.keeps_rest_of(self, before: Member) -> Bool {
   }
 }
 
+// A call in any minute of the earlier rest is either refused, or restarts at least that minimum.
+spec fn Member.keeps_minimum_of(self, before: Member) -> Bool {
+  if before.rest is some(was) {
+    every minute in was.start..was.end() { @owes_after_call(minute, was.minimum) }
+  }
+}
+
+spec fn Member.owes_after_call(self, at: Minute, minimum: Int) -> Bool {
+  at < @closed_before or (@is_resting(at) and @rest is some(rest) and rest.minimum >= minimum)
+}
+
 // A minute that was protected or closed still is, so a call then is never passed as harmless, even
 // once its rest has been restarted or replaced.
 spec fn Member.keeps_protection_of(self, before: Member) -> Bool {
@@ -362,6 +374,10 @@ internal spec fn Roster.logged(self, call: PlacedCall) -> Call {
 
 internal spec fn Roster.guards_minute(self, name: Str, at: Minute) -> Bool {
   @members.get(name) is some(member) and not member.is_free_for_call(at)
+}
+
+internal spec fn Roster.owes_after_call(self, name: Str, at: Minute, minimum: Int) -> Bool {
+  @members.get(name) is some(member) and member.owes_after_call(at, minimum)
 }
 
 spec fn Roster.differs_only_in(self, name: Str, before: Roster) -> Bool {

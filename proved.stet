@@ -83,6 +83,24 @@ pub fn once_protected(
   roster.settle(take call, :timed_out).was_in_rest
 }
 
+// A call at a minute that was ever part of a member's rest leaves them at least that rest's minimum
+// before duty, whatever has happened since.
+pub fn minimum_is_kept(edit roster: Roster, name: Str, at: Minute, since: [Step]) -> Bool {
+  claim succeeds and result
+
+  rest = (roster.rest(name) catch _ { return true }) else return true
+  if not rest.protects(at) { return true }
+  for step in since {
+    invariant roster.owes_after_call(name, at, rest.minimum)
+
+    take_step(edit roster, step) catch _ { continue }
+  }
+
+  call = roster.place_call(name, at) catch _ { return true }
+  duty = roster.settle(take call, :timed_out).earliest_duty else return false
+  i128(duty) - at >= rest.minimum
+}
+
 pub data Ring { name: Text, at: Minute, outcome: Outcome }
 
 // Two calls that ring at once, to the same member or not, can be settled in either order, and the
