@@ -9,7 +9,7 @@
 
 ## Rules that must always hold
 1. Every call that's placed ends as accepted, declined or timed out, and only once. None is left open because it was settled on a copy of its roster.
-2. A call during my protected rest restarts it at the time of the call, however the call ends, so I still get my full minimum rest.
+2. A call during my protected rest restarts it at the time of the call, however the call ends, so I still get my full minimum rest. Entering another rest over it never lowers that minimum.
 3. A call outside my protected rest, or to somebody else, leaves my rest as it was.
 4. I'm never due for duty before my rest's start plus my minimum rest.
 5. The time that's given for calling me next is never inside my protected rest, even one that has since been restarted or replaced.

@@ -31,7 +31,7 @@ Times are whole minutes from any origin that you choose. Use a count that doesn'
 | Method of `Roster` | What it does |
 |-|-|
 | `add_member(name)` | Adds a member, who has no rest yet. |
-| `start_rest(name, start, minimum)` | Gives them a rest in place of their last one. It can't start or end earlier than that one. |
+| `start_rest(name, start, minimum)` | Gives them a rest in place of their last one. It can't start or end earlier than that one, or be shorter if the two overlap. |
 | `place_call(name, at)` | Records a call, restarts the rest if the call is inside it, and returns a `PlacedCall`. Do this before you ring. |
 | `settle(take call, outcome)` | Ends the call, and reports whether it was in rest and the member's earliest duty time. |
 | `earliest_duty(name)` | Returns the rest's start plus its minimum, or none if they've never had a rest. |
@@ -49,12 +49,12 @@ Times are whole minutes from any origin that you choose. Use a count that doesn'
 ## What's proved
 These hold for every time and every minimum rest:
 - A call inside a member's rest sets the rest's start to the call's time and keeps its minimum. A call outside it, or to somebody else, leaves the rest as it was.
-- A new rest is refused only if the member is unknown, or the rest is empty, is out of order, starts or ends earlier than their last one, or would end past the largest Int.
+- A new rest is refused only if the member is unknown, or the rest is empty, is out of order, starts or ends earlier than their last one, overlaps it with a shorter minimum, or would end past the largest Int.
 - A call is refused only if the member is unknown, it's out of order, or the restarted rest would end past the largest Int. A refused request changes nothing.
 - A refusal's reason is true, and the rest or the minute that it holds is the member's own.
 - The earliest duty time is exactly the rest's start plus its minimum, and it never moves earlier. No logged call lies strictly between that start and that time.
 - The next call time is outside the member's rest, and is the first such minute from `from` that's in order. A call that's placed then, with nothing changed in between, is never refused, and leaves the rest alone.
-- Once a minute has been in a member's rest, it's never given as their next call time, and a call at it is never reported as outside rest, even after that rest has been restarted or replaced.
+- Once a minute has been in a member's rest, it's never given as their next call time, even after that rest has been restarted or replaced. A call at that minute is either refused, or is reported as inside rest and leaves them at least that rest's minimum before duty.
 - A placed call can still be settled after other calls, rests and members have been added. Its report says whether it was in rest when it was placed. Settling logs the given outcome and changes nothing else, and no logged call or outcome is ever lost or rewritten.
 - Two calls that are open at once can be settled in either order, and each is logged with its own outcome.
 

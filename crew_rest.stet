@@ -32,6 +32,7 @@ pub type Refusal =
   | already_a_member
   | minimum_not_positive
   | would_move_rest_earlier(Rest)  // This holds the rest that the member has.
+  | would_shorten_rest(Rest)       // So does this.
   | out_of_order(Minute)           // This holds the earliest time that would be in order.
   | time_out_of_range
 
@@ -43,6 +44,8 @@ Refusal is Shown {
       :minimum_not_positive => "a minimum rest has to be at least one minute"
       :would_move_rest_earlier(rest) =>
         "a new rest can't start before minute {rest.start} or end before minute {rest.end()}"
+      :would_shorten_rest(rest) =>
+        "a new rest that starts before minute {rest.end()} needs at least {rest.minimum} minutes"
       :out_of_order(earliest) => "that member's record is closed before minute {earliest}"
       :time_out_of_range => "the rest would end after the last minute that can be counted"
     }
@@ -132,6 +135,9 @@ pub fn Roster.start_rest(edit self, name: Str, start: Minute, minimum: Int) fail
     if start < replaced.start or rest.end() < replaced.end() {
       fail :would_move_rest_earlier(replaced)
     }
+
+    // A call in the overlap would restart the new minimum, while the old one is still owed.
+    if start < replaced.end() and minimum < replaced.minimum { fail :would_shorten_rest(replaced) }
 
     member.closed_before = max(member.closed_before, min(replaced.end(), start))
   }
@@ -284,7 +290,7 @@ spec fn Member.allows_rest(self, start: Minute, minimum: Int) -> Bool {
     and start >= @closed_before
     and start + minimum <= Int.max_value()
     and if @rest is some(rest) {
-      start >= rest.start and start + minimum >= rest.start + rest.minimum
+      start >= rest.start + rest.minimum or (start >= rest.start and minimum >= rest.minimum)
     }
 }
 
@@ -309,6 +315,7 @@ spec fn Member.has_reason_to_refuse_rest(
     :out_of_order(earliest) => earliest == @closed_before and start < earliest
     :would_move_rest_earlier(own) =>
       @rest == own and (start < own.start or start + minimum < own.start + own.minimum)
+    :would_shorten_rest(own) => @rest == own and @is_resting(start) and minimum < own.minimum
     :unknown_member | :already_a_member => false
   }
 }

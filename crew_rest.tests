@@ -42,7 +42,8 @@ test "adding a member again doesn't wipe out their rest" {
 
 test "a rest can be moved later, made longer, or followed by a shorter one" {
   var roster = sample_roster()
-  (start, minimum, duty) = each((1030, 600, 1630), (1000, 720, 1720), (2400, 480, 2880))
+  (start, minimum, duty) =
+    each((1030, 600, 1630), (1000, 720, 1720), (1600, 480, 2080), (2400, 480, 2880))
   roster.start_rest("ada", start, minimum)
   expect roster.earliest_duty("ada") == duty
 }
@@ -51,6 +52,17 @@ test "a rest can't be moved earlier or cut short" {
   var roster = sample_roster()
   (start, minimum) = each((999, 700), (1000, 599), (1200, 399), (0, 600))
   expect roster.start_rest("ada", start, minimum) fails :would_move_rest_earlier(Rest {
+    start: 1000,
+    minimum: 600,
+  })
+
+  expect roster.members == sample_roster().members
+}
+
+test "a rest can't be overlapped by a shorter one, even one that ends later" {
+  var roster = sample_roster()
+  (start, minimum) = each((1001, 599), (1200, 400), (1599, 599))
+  expect roster.start_rest("ada", start, minimum) fails :would_shorten_rest(Rest {
     start: 1000,
     minimum: 600,
   })
@@ -85,6 +97,12 @@ test message_of {
   :minimum_not_positive => "a minimum rest has to be at least one minute"
   :out_of_order(1650)   => "that member's record is closed before minute 1650"
   :time_out_of_range    => "the rest would end after the last minute that can be counted"
+}
+
+test "a shorter rest's message gives the end and the minimum of the rest that the member has" {
+  rest = sample_roster().rest("ada") else panic("Ada has a rest")
+  expect message_of(:would_shorten_rest(rest))
+    == "a new rest that starts before minute 1600 needs at least 600 minutes"
 }
 
 test "a call can only end as accepted, declined or timed out" {

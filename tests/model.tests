@@ -8,13 +8,19 @@ type Length = Int where 0 <= it <= 12
 type Step = rest(Name, Time, Length) | place(Name, Time) | settle(u8, Outcome)
 
 // A Refusal can hold a Rest, which only the package can make, so the model has its own answers.
-type Answer = allowed | empty | out_of_order(Int) | earlier_than(List<Int>)
+type Answer =
+  | allowed
+  | empty
+  | out_of_order(Int)
+  | earlier_than(List<Int>)
+  | shorter_than(List<Int>)
 
 fn answer_of(refusal: Refusal) -> Answer {
   match refusal {
     :minimum_not_positive => :empty
     :out_of_order(earliest) => :out_of_order(earliest)
     :would_move_rest_earlier(rest) => :earlier_than(minutes_from(rest.start, rest.minimum))
+    :would_shorten_rest(rest) => :shorter_than(minutes_from(rest.start, rest.minimum))
     else => panic("no step should be refused with: {refusal}")
   }
 }
@@ -49,6 +55,7 @@ fn Model.rest(edit self, start: Int, minimum: Int) -> Answer {
       return :earlier_than(@protected)
     }
 
+    if @protected.has(start) and minimum < @protected.size { return :shorter_than(@protected) }
     @rests_stopped.push(first + @protected.count(minute => minute < start))
   }
 
