@@ -182,6 +182,15 @@ test "a call in a rest that has been replaced isn't passed as harmless" {
   expect not roster.call("ada", at: 1600).was_in_rest
 }
 
+test "a member can still be called before a planned rest that's repeated, changed or followed" {
+  var roster = sample_roster()
+  (start, minimum) = each((1000, 600), (1000, 720), (1030, 600), (2400, 600))
+  roster.start_rest("ada", start, minimum)
+  expect roster.next_call_time("ada", from: 999) == 999
+  expect not roster.call("ada", at: 999).was_in_rest
+  expect roster.earliest_duty("ada") == start + minimum
+}
+
 test "a call is refused if the restarted rest would end too late to count" {
   var roster = sample_roster()
   roster.start_rest("ada", start: Int.max_value() - 600, minimum: 600)
