@@ -73,6 +73,7 @@ pub unique type Roster { members: Map<Text, Member> }
         and after.keeps_rest_of(before)
         and after.keeps_minimum_of(before)
         and after.keeps_protection_of(before)
+        and after.keeps_free_minutes_of(before)
         and after.keeps_calls_of(before)
     }
   }
@@ -363,6 +364,15 @@ spec fn Member.owes_after_call(self, at: Minute, minimum: Int) -> Bool {
 spec fn Member.keeps_protection_of(self, before: Member) -> Bool {
   every minute: Minute {
     if @is_free_for_call(minute) { before.is_free_for_call(minute) }
+  }
+}
+
+// A minute that was free for a call still is, unless it's now in the rest or before a logged call.
+spec fn Member.keeps_free_minutes_of(self, before: Member) -> Bool {
+  every minute: Minute {
+    if before.is_free_for_call(minute) {
+      @is_free_for_call(minute) or @is_resting(minute) or @calls.any(call => minute < call.at)
+    }
   }
 }
 
