@@ -3,7 +3,7 @@
 ## Open questions
 1. **Does a rest restart when the call is placed, or when it's settled?** SPEC.md names the restart after the settling, but also says that any call *placed* during rest restarts it. Here it restarts when the call is placed, and settling reports that. Otherwise a member could be given duty too early while their phone was still ringing.
 2. **What about a call that's entered late?** Setting the rest's start to an earlier call's time would shorten the rest, and could put a later call inside it unnoticed. So each member's calls have to come in time order, and one that doesn't is refused.
-3. **Can a member have several rests planned?** SPEC.md speaks of one rest clock for each member, so a new rest replaces the last one. From then on, a call that's dated before the replaced rest was over is refused, and not passed as harmless.
+3. **Can a member have several rests planned?** SPEC.md speaks of one rest clock for each member, so a new rest replaces the last one. From then on, a call that's dated inside the replaced rest is refused, and not passed as harmless.
 4. **Can a rest that was entered wrongly be taken back?** SPEC.md gives no way, so there's none. A rest can be moved later or made longer, but never the reverse.
 5. **Should each roster have an identity?** Two rosters can each have an open call to the same member, at the same minute and place in the log. A program that swaps those calls isn't stopped: each roster logs the other's outcome, and each report describes the wrong roster. Telling them apart would take an id from the caller or a random one, and either changes `Roster.new` for everyone, so it's left as it is.
 
@@ -14,6 +14,7 @@
 4. I'm never due for duty before my rest's start plus my minimum rest.
 5. The time that's given for calling me next is never inside my protected rest, even one that has since been restarted or replaced.
 6. My earliest duty time never moves earlier, and the rest that leads up to it has no call in the middle.
+7. I can be called at any minute from my last call on that has never been in a rest of mine.
 
 ## Other rules
 - Names are compared exactly, so "Ada" and "ada" are two members. Adding a name twice is refused.
@@ -23,4 +24,4 @@
 - A rest can be entered before it begins. A call before its start is outside it, and the earliest duty time is already that rest's end.
 - A replaced rest counts as over at its end, or at the new rest's start if that's sooner.
 - A report gives the earliest duty time as it is at settling, so it includes later calls and rests.
-- Members and their call logs are never removed.
+- Members, their call logs and the times of their replaced rests are never removed.

@@ -41,7 +41,7 @@ Times are whole minutes from any origin that you choose. Use a count that doesn'
 | `is_waiting_for(call)` | Says whether this roster has the call in its log, unsettled. |
 
 - The methods that take a name fail with a `Refusal`, such as `:unknown_member`, and then change nothing.
-- **Enter each member's calls and rests in time order.** One that's dated before their last call is refused with `:out_of_order(earliest)`. So is a call that's dated before a replaced rest was over, so enter a member's next rest once their current one has ended.
+- **Enter each member's calls and rests in time order.** One that's dated before their last call is refused with `:out_of_order(earliest)`. So is one that's dated inside a rest that has been replaced, so enter a member's next rest once their current one has ended.
 - Many calls can be open at once, and can be settled in any order. While you hold one, catch any failure and settle the call before you pass the failure on.
 - A roster can be moved, lent or shared between tasks, but not copied.
 - Settle a call on the roster that placed it. `settle` can't fail, but it panics if the roster isn't waiting for such a call.
@@ -55,6 +55,7 @@ These hold for every time and every minimum rest:
 - The earliest duty time is exactly the rest's start plus its minimum, and it never moves earlier. No logged call lies strictly between that start and that time.
 - The next call time is outside the member's rest, and is the first such minute from `from` that's in order. A call that's placed then, with nothing changed in between, is never refused, and leaves the rest alone.
 - Once a minute has been in a member's rest, it's never given as their next call time, even after that rest has been restarted or replaced. A call at that minute is either refused, or is reported as inside rest and leaves them at least that rest's minimum before duty.
+- A member can be called, without disturbing their rest, at any minute from their last call on that has never been in a rest of theirs.
 - A placed call can still be settled after other calls, rests and members have been added. Its report says whether it was in rest when it was placed. Settling logs the given outcome and changes nothing else, and no logged call or outcome is ever lost or rewritten.
 - Two calls that are open at once can be settled in either order, and each is logged with its own outcome.
 

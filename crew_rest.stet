@@ -5,6 +5,7 @@ pub module
 must be proved
 must only panic explicitly
 
+import ./history { History }
 import ./rest as period
 
 pub type Minute = period.Minute
@@ -33,7 +34,7 @@ pub type Refusal =
   | minimum_not_positive
   | would_move_rest_earlier(Rest)  // This holds the rest that the member has.
   | would_shorten_rest(Rest)       // So does this.
-  | out_of_order(Minute)           // This holds the earliest time that would be in order.
+  | out_of_order(Minute)           // This holds the next time that would be in order.
   | time_out_of_range
 
 Refusal is Shown {
@@ -46,23 +47,35 @@ Refusal is Shown {
         "a new rest can't start before minute {rest.start} or end before minute {rest.end()}"
       :would_shorten_rest(rest) =>
         "a new rest that starts before minute {rest.end()} needs at least {rest.minimum} minutes"
-      :out_of_order(earliest) => "that member's record is closed before minute {earliest}"
+      :out_of_order(earliest) => "that member's record is closed until minute {earliest}"
       :time_out_of_range => "the rest would end after the last minute that can be counted"
     }
   }
 }
 
-// Nothing can be added before `closed_before`, which is the later of the member's last call and
-// the point where their previous rest stopped. An earlier call or rest could change whether a call
-// was in rest after that has been reported, or fall in a rest that's no longer kept.
-type Member { rest: Rest? = none, calls: List<Call> = [], closed_before: Minute = Int.min_value() }
-  claim every call in @calls { call.at <= @closed_before }
+type Member {
+  rest: Rest? = none,
+  history: History = History.new(),
+  calls: List<Call> = [],
+  last_call: Minute = Int.min_value(),
+}
+  claim every call in @calls { call.at <= @last_call }
+  claim if @rest is some(rest) { @history.is_over_by(rest.start) } else { @history.is_empty() }
   // No call, settled or not, is in the middle of the rest that the member is counted as having.
   claim if @rest is some(rest) {
     every call in @calls {
       call.at <= rest.start or call.at >= rest.start + rest.minimum
     }
   }
+
+// Returns the first minute, at or after `from`, at which a call or a rest can be added. One that's
+// before the last call could change whether that was in rest, after it has been reported. A call
+// in a rest that has been replaced would have no rest to restart.
+fn Member.first_in_order(self, from: Minute) -> Minute {
+  claim @is_first_in_order(result, from)
+
+  @history.first_outside(max(from, @last_call))
+}
 
 // A roster can't be copied. A copy would wait for the same open calls, and settling one there would
 // leave it without an outcome here.
@@ -88,7 +101,9 @@ pub fn Roster.new() -> Roster {
 pub fn Roster.add_member(edit self, name: Str) fails Refusal {
   claim if (old @members).has(name) { fails :already_a_member } else { succeeds }
   claim if succeeds {
-    @members[name] == Member { rest: none, calls: [], closed_before: Int.min_value() }
+    @members[name].rest is none
+      and @members[name].calls.is_empty()
+      and every minute: Minute { @members[name].is_free_for_call(minute) }
   }
 
   claim if fails { identical(self, old self) }
@@ -107,13 +122,10 @@ pub fn Roster.start_rest(edit self, name: Str, start: Minute, minimum: Int) fail
   }
 
   claim if succeeds and (old @members).get(name) is some(before) {
-    @members[name].calls == before.calls
-      and @members[name].closed_before
-        == if before.rest is some(replaced) {
-          max(before.closed_before, min(replaced.start + replaced.minimum, start))
-        } else {
-          before.closed_before
-        }
+    @members[name].calls == before.calls and every minute: Minute {
+      @members[name].is_in_order(minute)
+        == (before.is_in_order(minute) and not (before.is_resting(minute) and minute < start))
+    }
   }
 
   // The reason that's given for a refusal is true.
@@ -131,7 +143,8 @@ pub fn Roster.start_rest(edit self, name: Str, start: Minute, minimum: Int) fail
   edit member = @members.get(name) else fail :unknown_member
   if minimum <= 0 { fail :minimum_not_positive }
   rest = Rest.of(start, minimum) else fail :time_out_of_range
-  if start < member.closed_before { fail :out_of_order(member.closed_before) }
+  earliest = member.first_in_order(start)
+  if start < earliest { fail :out_of_order(earliest) }
   if member.rest is some(replaced) {
     if start < replaced.start or rest.end() < replaced.end() {
       fail :would_move_rest_earlier(replaced)
@@ -140,7 +153,7 @@ pub fn Roster.start_rest(edit self, name: Str, start: Minute, minimum: Int) fail
     // A call in the overlap would restart the new minimum, while the old one is still owed.
     if start < replaced.end() and minimum < replaced.minimum { fail :would_shorten_rest(replaced) }
 
-    member.closed_before = max(member.closed_before, min(replaced.end(), start))
+    member.history.add(replaced.start, min(replaced.end(), start))
   }
 
   member.rest = rest
@@ -163,7 +176,8 @@ pub fn Roster.place_call(edit self, name: Str, at: Minute) -> PlacedCall fails R
   claim if succeeds and (old @members).get(name) is some(before) {
     @members[name].calls
         == before.calls + [Call { at, was_in_rest: before.is_resting(at), outcome: none }]
-      and @members[name].closed_before == at
+      and @members[name].history == before.history
+      and @members[name].last_call == at
       and result.index == before.calls.size
   }
 
@@ -184,14 +198,15 @@ pub fn Roster.place_call(edit self, name: Str, at: Minute) -> PlacedCall fails R
   claim @differs_only_in(name, old self)
 
   edit member = @members.get(name) else fail :unknown_member
-  if at < member.closed_before { fail :out_of_order(member.closed_before) }
+  earliest = member.first_in_order(at)
+  if at < earliest { fail :out_of_order(earliest) }
   var was_in_rest = false
   if member.rest is some(rest) {
     was_in_rest = rest.protects(at)
     member.rest = rest.after_call(at) else fail :time_out_of_range
   }
 
-  member.closed_before = at
+  member.last_call = at
   member.calls.push(Call { at, was_in_rest, outcome: none })
   PlacedCall { member: name, at, index: member.calls.size - 1 }
 }
@@ -219,7 +234,7 @@ pub fn Roster.settle(edit self, take call: PlacedCall, outcome: Outcome) -> Repo
   claim result.at == old call.at and result.outcome == outcome
   claim result.was_in_rest == placed.was_in_rest
   claim result.earliest_duty == before.rest?.end()
-  claim @members[name].rest == before.rest and @members[name].closed_before == before.closed_before
+  claim @members[name] == Member { ..before, calls: @members[name].calls }
   claim @members[name].calls.size == before.calls.size
   claim every index, logged in @members[name].calls {
     logged == if index == old call.index { Call { ..placed, outcome } } else { before.calls[index] }
@@ -280,15 +295,21 @@ pub fn Roster.next_call_time(self, name: Str, from: Minute) -> Minute fails Refu
   }
 
   member = @members.get(name) else fail :unknown_member
-  at = max(from, member.closed_before)
+  at = member.first_in_order(from)
   if member.rest is some(rest) and rest.protects(at) { rest.end() } else { at }
 }
 
 // The claims above are written in terms of these definitions.
 
+spec fn Member.is_in_order(self, at: Minute) -> Bool { at >= @last_call and not @history.has(at) }
+
+spec fn Member.is_first_in_order(self, at: Minute, from: Minute) -> Bool {
+  at >= from and @is_in_order(at) and every earlier in from..at { not @is_in_order(earlier) }
+}
+
 spec fn Member.allows_rest(self, start: Minute, minimum: Int) -> Bool {
   minimum > 0
-    and start >= @closed_before
+    and @is_in_order(start)
     and start + minimum <= Int.max_value()
     and if @rest is some(rest) {
       start >= rest.start + rest.minimum or (start >= rest.start and minimum >= rest.minimum)
@@ -300,7 +321,7 @@ spec fn Member.is_resting(self, at: Minute) -> Bool {
 }
 
 spec fn Member.allows_call(self, at: Minute) -> Bool {
-  at >= @closed_before
+  @is_in_order(at)
     and if @is_resting(at) and @rest is some(rest) { at + rest.minimum <= Int.max_value() }
 }
 
@@ -313,7 +334,7 @@ spec fn Member.has_reason_to_refuse_rest(
   match reason {
     :minimum_not_positive => minimum <= 0
     :time_out_of_range => start + minimum > Int.max_value()
-    :out_of_order(earliest) => earliest == @closed_before and start < earliest
+    :out_of_order(earliest) => @is_first_in_order(earliest, start) and start < earliest
     :would_move_rest_earlier(own) =>
       @rest == own and (start < own.start or start + minimum < own.start + own.minimum)
     :would_shorten_rest(own) => @rest == own and @is_resting(start) and minimum < own.minimum
@@ -323,7 +344,7 @@ spec fn Member.has_reason_to_refuse_rest(
 
 spec fn Member.has_reason_to_refuse_call(self, reason: Refusal, at: Minute) -> Bool {
   match reason {
-    :out_of_order(earliest) => earliest == @closed_before and at < earliest
+    :out_of_order(earliest) => @is_first_in_order(earliest, at) and at < earliest
     :time_out_of_range =>
       @is_resting(at) and @rest is some(rest) and at + rest.minimum > Int.max_value()
     else => false
@@ -356,7 +377,7 @@ spec fn Member.keeps_minimum_of(self, before: Member) -> Bool {
 }
 
 spec fn Member.owes_after_call(self, at: Minute, minimum: Int) -> Bool {
-  at < @closed_before or (@is_resting(at) and @rest is some(rest) and rest.minimum >= minimum)
+  not @is_in_order(at) or (@is_resting(at) and @rest is some(rest) and rest.minimum >= minimum)
 }
 
 // A minute that was protected or closed still is, so a call then is never passed as harmless, even

@@ -95,7 +95,7 @@ test message_of {
   :unknown_member       => "that member isn't on the roster"
   :already_a_member     => "that member is already on the roster"
   :minimum_not_positive => "a minimum rest has to be at least one minute"
-  :out_of_order(1650)   => "that member's record is closed before minute 1650"
+  :out_of_order(1650)   => "that member's record is closed until minute 1650"
   :time_out_of_range    => "the rest would end after the last minute that can be counted"
 }
 
@@ -250,6 +250,22 @@ test "the next call time isn't in a rest that has been replaced" {
   (start, next) = each((2400, 1600), (1600, 2200), (1300, 1900))
   roster.start_rest("ada", start, minimum: 600)
   expect roster.next_call_time("ada", from: 1100) == next
+}
+
+test "a member can be called between two replaced rests, but not in either" {
+  var roster = sample_roster()
+  roster.start_rest("ada", start: 2400, minimum: 600)
+  roster.start_rest("ada", start: 2430, minimum: 600)
+  expect roster.call("ada", at: each(1000, 1599)) fails :out_of_order(1600)
+  expect roster.call("ada", at: each(2400, 2429)) fails :out_of_order(2430)
+  expect roster.next_call_time("ada", from: 2400) == 3030
+  expect not roster.call("ada", at: each(1600, 2399)).was_in_rest
+}
+
+test "the next call time is after a whole run of back-to-back rests" {
+  var roster = sample_roster()
+  for start in [1600, 2200, 2500] { roster.start_rest("ada", start, minimum: 600) }
+  expect roster.next_call_time("ada", from: each(1000, 1600, 2200)) == 3100
 }
 
 test "settling a call on a roster that isn't waiting for it panics" {

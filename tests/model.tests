@@ -25,12 +25,12 @@ fn answer_of(refusal: Refusal) -> Answer {
   }
 }
 
-type Model { protected: List<Int> = [], calls: List<Call> = [], rests_stopped: List<Int> = [] }
+type Model { protected: List<Int> = [], calls: List<Call> = [], replaced: List<Int> = [] }
 
 fn minutes_from(start: Int, count: Int) -> List<Int> { List.filled_by(count, n => start + n) }
 
 fn Model.is_in_order(self, at: Int) -> Bool {
-  @calls.all(call => call.at <= at) and @rests_stopped.all(stop => stop <= at)
+  @calls.all(call => call.at <= at) and not @replaced.has(at)
 }
 
 fn Model.first_in_order(self, from: Int) -> Int {
@@ -56,7 +56,7 @@ fn Model.rest(edit self, start: Int, minimum: Int) -> Answer {
     }
 
     if @protected.has(start) and minimum < @protected.size { return :shorter_than(@protected) }
-    @rests_stopped.push(first + @protected.count(minute => minute < start))
+    @replaced.extend(@protected.filter(minute => minute < start))
   }
 
   @protected = minutes_from(start, minimum)
