@@ -41,14 +41,15 @@ Times are whole minutes from any origin that you choose. Use a count that doesn'
 | `is_waiting_for(call)` | Says whether this roster has the call in its log, unsettled. |
 
 - The methods that take a name fail with a `Refusal`, such as `:unknown_member`, and then change nothing.
-- **Enter each member's calls and rests in time order.** One that's dated before their last call is refused with `:out_of_order(earliest)`. So is one that's dated inside a rest that has been replaced, so enter a member's next rest once their current one has ended.
+- **Enter each member's calls and rests in time order.** One that's dated before their last call is refused with `:out_of_order(earliest)`. So is one that's dated inside a rest that has been replaced, so enter a member's next rest once their current one has ended. A refused call restarts nothing.
+- **Check times before you enter them.** Nothing can be taken back, so a call or a rest that's dated far ahead by mistake blocks that member's rests until then.
 - Many calls can be open at once, and can be settled in any order. While you hold one, catch any failure and settle the call before you pass the failure on.
 - A roster can be moved, lent or shared between tasks, but not copied.
 - Settle a call on the roster that placed it. `settle` can't fail, but it panics if the roster isn't waiting for such a call.
 
 ## What's proved
 These hold for every time and every minimum rest:
-- A call inside a member's rest sets the rest's start to the call's time and keeps its minimum. A call outside it, or to somebody else, leaves the rest as it was.
+- A call that's placed inside a member's latest rest sets the rest's start to the call's time and keeps its minimum. A call outside it, or to somebody else, leaves the rest as it was.
 - A new rest is refused only if the member is unknown, or the rest is empty, is out of order, starts or ends earlier than their last one, overlaps it with a shorter minimum, or would end past the largest Int.
 - A call is refused only if the member is unknown, it's out of order, or the restarted rest would end past the largest Int. A refused request changes nothing.
 - A refusal's reason is true, and the rest or the minute that it holds is the member's own.
