@@ -1,0 +1,160 @@
+// A member's rests, and the stretches of time that they take up.
+
+import ./rest { Minute, Rest }
+
+// A rest, and the start that it was first entered with. Its stretch runs from there to its end.
+internal data Entry { first_start: Minute, rest: Rest } where first_start <= rest.start
+
+// Says whether the stretch has any of the minutes from `start` up to, but not including, `end`.
+fn Entry.overlaps(self, start: Minute, end: Minute) -> Bool {
+  @first_start < end and start < @rest.end()
+}
+
+// A rest can be pushed right past later ones, so the ends aren't in order. To let a search skip the
+// rests that are over, `reach` has a minute for each rest by which it and all before it have ended.
+internal type Schedule { internal readonly entries: List<Entry>, reach: List<Minute> }
+  claim every index, entry in @entries {
+    every later in index + 1..@entries.size { entry.first_start < @entries[later].first_start }
+  }
+  claim @reach.size == @entries.size and @reach.is_sorted()
+  claim every index, entry in @entries { entry.rest.end() <= @reach[index] }
+
+internal fn Schedule.new() -> Schedule {
+  claim result.entries.is_empty()
+
+  Schedule { entries: [], reach: [] }
+}
+
+// Returns how many rests at the front of the list are known to have ended by the given minute.
+fn Schedule.count_over(self, by: Minute) -> Size {
+  claim result <= @entries.size
+  claim every index in 0..result { @entries[index].rest.end() <= by }
+
+  @reach.partition_point(reach => reach <= by)
+}
+
+// Returns a range of indexes that has every stretch with any of the minutes `first` to `last`.
+fn Schedule.near(self, first: Minute, last: Minute) -> (Size, Size) {
+  claim result.0 <= result.1 <= @entries.size
+  claim every index in 0..result.0 { @entries[index].rest.end() <= first }
+  claim every index in result.0..result.1 { @entries[index].first_start <= last }
+  claim every index in result.1..@entries.size { @entries[index].first_start > last }
+
+  low = @count_over(first)
+  var high = low
+  while high < @entries.size and @entries[high].first_start <= last { high += 1 }
+  (low, high)
+}
+
+// Where a new rest belongs, going by how many stretches it overlaps: none, one or more.
+internal type Slot = before(Size) | instead_of(Size) | across_several
+
+internal fn Schedule.slot_for(self, rest: Rest) -> Slot {
+  claim match result {
+    :before(index) => @has_room_before(index, rest)
+    :instead_of(index) => @overlaps_only(index, rest.start, rest.end())
+    :across_several => @overlaps_several(rest.start, rest.end())
+  }
+
+  (low, high) = @near(rest.start, rest.end() - 1)
+  var slot = Slot.before(high)
+  for index in low..high {
+    if not @entries[index].overlaps(rest.start, rest.end()) { continue }
+    if slot is :instead_of(_) { return :across_several }
+    slot = :instead_of(index)
+  }
+
+  slot
+}
+
+internal fn Schedule.insert(edit self, index: Size, rest: Rest) {
+  proved require @has_room_before(index, rest)
+
+  claim @entries
+    == (old @entries)[..index] + [Entry { first_start: rest.start, rest }] + (old @entries)[index..]
+
+  reach = if index == 0 { rest.end() } else { @reach[index - 1] }
+  @entries.insert(index, Entry { first_start: rest.start, rest })
+  @reach.insert(index, reach)
+  extend_reach(edit @reach, @entries, index, index + 1)
+}
+
+// Puts a rest in place of one that starts no later. The stretch keeps its first minute.
+internal fn Schedule.replace(edit self, index: Size, rest: Rest) {
+  proved require index < @entries.size and @entries[index].rest.start <= rest.start
+
+  claim @entries == (old @entries).with_item_at(index, Entry { ..(old @entries)[index], rest })
+
+  @entries[index] = Entry { ..@entries[index], rest }
+  extend_reach(edit @reach, @entries, index, index + 1)
+}
+
+// Brings `reach` up to date after the rests from `low` up to `high` have changed.
+fn extend_reach(edit reach: [Minute], entries: [Entry], low: Size, high: Size) {
+  proved require reach.size == entries.size and reach.is_sorted()
+  proved require every index, entry in entries {
+    low <= index < high or entry.rest.end() <= reach[index]
+  }
+
+  claim reach.is_sorted()
+  claim every index, entry in entries { entry.rest.end() <= reach[index] }
+
+  var end = Int.min_value()
+  for index in low..entries.size {
+    if index >= high and reach[index] >= end { break }
+    end = max(end, max(reach[index], entries[index].rest.end()))
+    reach[index] = end
+  }
+}
+
+// Returns the rest that ends last, or the later listed on a tie.
+internal fn Schedule.latest(self) -> Rest? {
+  claim @is_latest(result)
+
+  var latest: Rest? = none
+  for index in reverse 0..@entries.size {
+    if latest is some(best) {
+      if @reach[index] <= best.end() { break }
+      if @entries[index].rest.end() <= best.end() { continue }
+    }
+
+    latest = @entries[index].rest
+  }
+
+  latest
+}
+
+// The claims are written in terms of these definitions.
+
+internal spec fn Entry.end(self) -> Int { @rest.start + @rest.minimum }
+
+internal spec fn Entry.shares_time_with(self, start: Int, end: Int) -> Bool {
+  max(@first_start, start) < min(@end(), end)
+}
+
+internal spec fn Schedule.has_room_before(self, index: Int, rest: Rest) -> Bool {
+  index <= @entries.size and every other, entry in @entries {
+    if other < index { entry.end() <= rest.start } else { entry.first_start >= rest.end() }
+  }
+}
+
+internal spec fn Schedule.overlaps_only(self, index: Int, start: Int, end: Int) -> Bool {
+  0 <= index < @entries.size
+    and every other, entry in @entries { entry.shares_time_with(start, end) == (other == index) }
+}
+
+internal spec fn Schedule.overlaps_several(self, start: Int, end: Int) -> Bool {
+  any index, entry in @entries {
+    entry.shares_time_with(start, end)
+      and any earlier in 0..index { @entries[earlier].shares_time_with(start, end) }
+  }
+}
+
+internal spec fn Schedule.is_latest(self, latest: Rest?) -> Bool {
+  rest = latest else return @entries.is_empty()
+  any index, entry in @entries {
+    entry.rest == rest and every other_index, other in @entries {
+      if other_index <= index { other.end() <= entry.end() } else { other.end() < entry.end() }
+    }
+  }
+}

@@ -1,0 +1,54 @@
+fn rest_of(start: Minute, minimum: Int) -> Rest {
+  Rest.of(start, minimum) else panic("the rest is in range")
+}
+
+// Enters rests that overlap nothing.
+fn schedule_of(rests: [(Minute, Int)]) -> Schedule {
+  var schedule = Schedule.new()
+  for (start, minimum) in rests {
+    :before(index) = schedule.slot_for(rest_of(start, minimum)) else panic("there's room")
+    schedule.insert(index, rest_of(start, minimum))
+  }
+
+  schedule
+}
+
+test "rests are kept in the order of their first starts" {
+  var schedule = schedule_of([(3000, 600), (1000, 600), (1600, 300)])
+  schedule.replace(0, rest_of(1700, 600))
+  expect schedule.entries.map(entry => entry.first_start) == [1000, 1600, 3000]
+  expect schedule.entries.map(entry => entry.rest.start) == [1700, 1600, 3000]
+}
+
+test "a rest that only touches a stretch doesn't overlap it" {
+  schedule = schedule_of([(1000, 600), (2400, 600)])
+  expect schedule.slot_for(rest_of(400, 600)) == :before(0)
+  expect schedule.slot_for(rest_of(1600, 800)) == :before(1)
+  expect schedule.slot_for(rest_of(3000, 600)) == :before(2)
+  expect schedule.slot_for(rest_of(1599, 801)) == :instead_of(0)
+  expect schedule.slot_for(rest_of(1600, 801)) == :instead_of(1)
+  expect schedule.slot_for(rest_of(1599, 802)) == :across_several
+}
+
+test "a stretch is found behind the shorter ones that it has run past" {
+  var schedule = schedule_of([(1000, 600), (1600, 10), (1700, 10)])
+  schedule.replace(0, rest_of(1500, 600))
+  expect schedule.slot_for(rest_of(2099, 600)) == :instead_of(0)
+  expect schedule.slot_for(rest_of(2100, 600)) == :before(3)
+  expect schedule.latest() == rest_of(1500, 600)
+}
+
+test "the latest rest is the later listed of two that end together" {
+  var schedule = schedule_of([(1000, 600), (1700, 400)])
+  schedule.replace(0, rest_of(1500, 600))
+  expect schedule.latest() == rest_of(1700, 400)
+  expect Schedule.new().latest() is none
+}
+
+// Answers would still be right if a search skipped nothing, but time would grow with the square.
+test "a search skips the rests that are over, and those that are still to come" {
+  var schedule = schedule_of([(3000, 600), (1000, 600), (5000, 600), (1700, 100)])
+  schedule.replace(0, rest_of(1500, 600))
+  expect schedule.reach == [2100, 2100, 3600, 5600]
+  expect schedule.near(2100, 3000) == (2, 3)
+}
