@@ -89,6 +89,32 @@ internal fn Schedule.replace(edit self, index: Size, rest: Rest) {
   extend_reach(edit @reach, @entries, index, index + 1)
 }
 
+// Restarts every rest that protects the minute, and says whether any did. If one would then end
+// later than an Int can say, it returns none and changes nothing.
+internal fn Schedule.restart(edit self, at: Minute) -> Bool? {
+  claim (result is none) == (old self).restarts_out_of_range(at)
+  claim if result is some(was_in_rest) {
+    was_in_rest == (old self).protects(at) and @is_restart_of(old self, at)
+  } else {
+    identical(self, old self)
+  }
+
+  (low, high) = @near(at, at)
+  var was_in_rest = false
+  for index in low..high {
+    if @entries[index].rest.after_call(at) is none { return none }
+    if @entries[index].rest.protects(at) { was_in_rest = true }
+  }
+
+  for index in low..high {
+    rest = @entries[index].rest.after_call(at) else panic("each restart was checked above")
+    @entries[index] = Entry { ..@entries[index], rest }
+  }
+
+  extend_reach(edit @reach, @entries, low, high)
+  was_in_rest
+}
+
 // Brings `reach` up to date after the rests from `low` up to `high` have changed.
 fn extend_reach(edit reach: [Minute], entries: [Entry], low: Size, high: Size) {
   proved require reach.size == entries.size and reach.is_sorted()
@@ -124,12 +150,87 @@ internal fn Schedule.latest(self) -> Rest? {
   latest
 }
 
+// Returns the first minute, at or after `from`, that's protected or else in no stretch.
+internal fn Schedule.first_open(self, from: Minute) -> Minute {
+  claim result >= from and not @closes(result)
+  claim every minute in from..result { @closes(minute) }
+
+  // A stretch ends with protected minutes, so from inside one, the answer is the first of those
+  // that any rest has.
+  var first: Minute? = none
+  for index in @count_over(from)..@entries.size {
+    entry = @entries[index]
+    if entry.first_start > (first else from) { break }
+    if entry.rest.end() <= from { continue }
+    protected = max(from, entry.rest.start)
+    first = min(first else protected, protected)
+  }
+
+  first else from
+}
+
+// Returns the first start, at or after `from`, of `length` minutes that are in no stretch. They may
+// end later than an Int can say.
+internal fn Schedule.first_gap(self, from: Minute, length: Int) -> Minute {
+  proved require length > 0
+
+  claim @is_first_gap(result, from, length)
+
+  var start = from
+  for index in @count_over(from)..@entries.size {
+    entry = @entries[index]
+    if entry.first_start >= i128(start) + length { break }
+    start = max(start, entry.rest.end())
+  }
+
+  start
+}
+
 // The claims are written in terms of these definitions.
 
 internal spec fn Entry.end(self) -> Int { @rest.start + @rest.minimum }
 
 internal spec fn Entry.shares_time_with(self, start: Int, end: Int) -> Bool {
   max(@first_start, start) < min(@end(), end)
+}
+
+internal spec fn Entry.protects(self, at: Int) -> Bool { @rest.start <= at < @end() }
+
+internal spec fn Schedule.protects(self, at: Int) -> Bool {
+  any entry in @entries { entry.protects(at) }
+}
+
+internal spec fn Schedule.has_in_stretch(self, at: Int) -> Bool {
+  any entry in @entries { entry.first_start <= at < entry.end() }
+}
+
+internal spec fn Schedule.closes(self, at: Int) -> Bool {
+  @has_in_stretch(at) and not @protects(at)
+}
+
+internal spec fn Schedule.is_clear(self, start: Int, end: Int) -> Bool {
+  every entry in @entries { not entry.shares_time_with(start, end) }
+}
+
+internal spec fn Schedule.is_first_gap(self, start: Int, from: Int, length: Int) -> Bool {
+  start >= from
+    and @is_clear(start, start + length)
+    and every earlier in from..start { not @is_clear(earlier, earlier + length) }
+}
+
+internal spec fn Schedule.restarts_out_of_range(self, at: Int) -> Bool {
+  any entry in @entries {
+    entry.protects(at) and at + entry.rest.minimum > Int.max_value()
+  }
+}
+
+// Each rest that protected the minute now starts at it, with its own minimum. No other has moved.
+internal spec fn Schedule.is_restart_of(self, before: Schedule, at: Int) -> Bool {
+  @entries.size == before.entries.size and every index, was in before.entries {
+    @entries[index].first_start == was.first_start
+      and @entries[index].rest.minimum == was.rest.minimum
+      and @entries[index].rest.start == if was.protects(at) { at } else { was.rest.start }
+  }
 }
 
 internal spec fn Schedule.has_room_before(self, index: Int, rest: Rest) -> Bool {

@@ -52,3 +52,26 @@ test "a search skips the rests that are over, and those that are still to come" 
   expect schedule.reach == [2100, 2100, 3600, 5600]
   expect schedule.near(2100, 3000) == (2, 3)
 }
+
+test "a restart moves each rest that protects the minute, and no other" {
+  var schedule = schedule_of([(0, 10), (1000, 600), (1700, 480), (3000, 600)])
+  expect schedule.restart(999) == false
+  expect schedule.restart(1500) == true and schedule.restart(1750) == true
+  expect schedule.entries.map(entry => entry.rest)
+    == [rest_of(0, 10), rest_of(1750, 600), rest_of(1750, 480), rest_of(3000, 600)]
+  expect schedule.reach == [10, 2350, 2350, 3600]
+}
+
+test "the first open minute can be in a rest that lies inside another's stretch" {
+  var schedule = schedule_of([(1000, 600), (1700, 100)])
+  schedule.replace(0, rest_of(1500, 600))
+  schedule.replace(0, rest_of(1900, 600))
+  (from, open) = each((999, 999), (1000, 1700), (1799, 1799), (1800, 1900), (2500, 2500))
+  expect schedule.first_open(from) == open
+}
+
+test "a gap that's too short is passed over" {
+  schedule = schedule_of([(1000, 600), (1600, 100), (1800, 100), (2100, 100)])
+  (length, start) = each((1, 1700), (100, 1700), (101, 1900), (201, 2200), (Int.max_value(), 2200))
+  expect schedule.first_gap(1000, length) == start
+}
