@@ -5,8 +5,8 @@ pub module
 must be proved
 must only panic explicitly
 
-import ./history { History }
 import ./rest as period
+import ./schedule { Schedule }
 
 pub type Minute = period.Minute
 pub type Rest = period.Rest
@@ -32,10 +32,11 @@ pub type Refusal =
   | unknown_member
   | already_a_member
   | minimum_not_positive
-  | would_move_rest_earlier(Rest)  // This holds the rest that the member has.
+  | would_move_rest_earlier(Rest)  // This holds the rest that would be replaced.
   | would_shorten_rest(Rest)       // So does this.
   | out_of_order(Minute)           // This holds the next time that would be in order.
   | time_out_of_range
+  | overlaps_several_rests
 
 Refusal is Shown {
   fn text(self) -> Text {
@@ -49,32 +50,29 @@ Refusal is Shown {
         "a new rest that starts before minute {rest.end()} needs at least {rest.minimum} minutes"
       :out_of_order(earliest) => "that member's record is closed until minute {earliest}"
       :time_out_of_range => "the rest would end after the last minute that can be counted"
+      :overlaps_several_rests => "a new rest can't overlap more than one of that member's rests"
     }
   }
 }
 
 type Member {
-  rest: Rest? = none,
-  history: History = History.new(),
+  schedule: Schedule = Schedule.new(),
   calls: List<Call> = [],
   last_call: Minute = Int.min_value(),
 }
   claim every call in @calls { call.at <= @last_call }
-  claim if @rest is some(rest) { @history.is_over_by(rest.start) } else { @history.is_empty() }
-  // No call, settled or not, is in the middle of the rest that the member is counted as having.
-  claim if @rest is some(rest) {
-    every call in @calls {
-      call.at <= rest.start or call.at >= rest.start + rest.minimum
-    }
+  // No call, settled or not, is in the middle of a rest that the member is counted as having.
+  claim every entry in @schedule.entries {
+    every call in @calls { call.at <= entry.rest.start or call.at >= entry.end() }
   }
 
 // Returns the first minute, at or after `from`, at which a call or a rest can be added. One that's
 // before the last call could change whether that was in rest, after it has been reported. A call
-// in a rest that has been replaced would have no rest to restart.
+// in a stretch that no rest protects any more would have no rest to restart.
 fn Member.first_in_order(self, from: Minute) -> Minute {
   claim @is_first_in_order(result, from)
 
-  @history.first_outside(max(from, @last_call))
+  @schedule.first_open(max(from, @last_call))
 }
 
 // A roster can't be copied. A copy would wait for the same open calls, and settling one there would
@@ -83,8 +81,7 @@ pub unique type Roster { members: Map<Text, Member> }
   claim every pub method {
     every name, before in old @members {
       @members.get(name) is some(after)
-        and after.keeps_rest_of(before)
-        and after.keeps_minimum_of(before)
+        and after.keeps_rests_of(before)
         and after.keeps_protection_of(before)
         and after.keeps_free_minutes_of(before)
         and after.keeps_calls_of(before)
@@ -101,7 +98,7 @@ pub fn Roster.new() -> Roster {
 pub fn Roster.add_member(edit self, name: Str) fails Refusal {
   claim if (old @members).has(name) { fails :already_a_member } else { succeeds }
   claim if succeeds {
-    @members[name].rest is none
+    @members[name].schedule.entries.is_empty()
       and @members[name].calls.is_empty()
       and every minute: Minute { @members[name].is_free_for_call(minute) }
   }
@@ -113,19 +110,14 @@ pub fn Roster.add_member(edit self, name: Str) fails Refusal {
   @members[name] = Member {}
 }
 
-// Gives a member a rest of `minimum` minutes from `start`, in place of their last one.
+// Gives a member a rest of `minimum` minutes from `start`. If it overlaps the stretch of a rest
+// that they have, it replaces that one.
 pub fn Roster.start_rest(edit self, name: Str, start: Minute, minimum: Int) fails Refusal {
   claim succeeds
     == ((old @members).get(name) is some(member) and member.allows_rest(start, minimum))
-  claim if succeeds {
-    @members[name].rest is some(rest) and rest.start == start and rest.minimum == minimum
-  }
-
   claim if succeeds and (old @members).get(name) is some(before) {
-    @members[name].calls == before.calls and every minute: Minute {
-      @members[name].is_in_order(minute)
-        == (before.is_in_order(minute) and not (before.is_resting(minute) and minute < start))
-    }
+    @members[name] == Member { ..before, schedule: @members[name].schedule }
+      and @members[name].schedule.has_entered(before.schedule, start, minimum)
   }
 
   // The reason that's given for a refusal is true.
@@ -145,38 +137,33 @@ pub fn Roster.start_rest(edit self, name: Str, start: Minute, minimum: Int) fail
   rest = Rest.of(start, minimum) else fail :time_out_of_range
   earliest = member.first_in_order(start)
   if start < earliest { fail :out_of_order(earliest) }
-  if member.rest is some(replaced) {
-    if start < replaced.start or rest.end() < replaced.end() {
-      fail :would_move_rest_earlier(replaced)
+  match member.schedule.slot_for(rest) {
+    :before(index) => member.schedule.insert(index, rest)
+    :instead_of(index) => {
+      replaced = member.schedule.entries[index].rest
+      if start < replaced.start or rest.end() < replaced.end() {
+        fail :would_move_rest_earlier(replaced)
+      }
+
+      // A call in the overlap would restart the new minimum, while the old one is still owed.
+      if minimum < replaced.minimum { fail :would_shorten_rest(replaced) }
+      member.schedule.replace(index, rest)
     }
-
-    // A call in the overlap would restart the new minimum, while the old one is still owed.
-    if start < replaced.end() and minimum < replaced.minimum { fail :would_shorten_rest(replaced) }
-
-    member.history.add(replaced.start, min(replaced.end(), start))
+    :across_several => fail :overlaps_several_rests
   }
-
-  member.rest = rest
 }
 
-// Records a call, which should be done before ringing. If it's inside the member's rest, the rest
+// Records a call, which should be done before ringing. Each of the member's rests that it's inside
 // restarts at once, so that nobody is given too early a duty while the call is unsettled.
 pub fn Roster.place_call(edit self, name: Str, at: Minute) -> PlacedCall fails Refusal {
   claim succeeds == ((old @members).get(name) is some(member) and member.allows_call(at))
   claim if succeeds and (old @members).get(name) is some(before) {
-    if before.is_resting(at) {
-      @members[name].rest is some(rest)
-        and rest.start == at
-        and rest.minimum == before.rest?.minimum
-    } else {
-      @members[name].rest == before.rest
-    }
+    @members[name].schedule.is_restart_of(before.schedule, at)
   }
 
   claim if succeeds and (old @members).get(name) is some(before) {
     @members[name].calls
         == before.calls + [Call { at, was_in_rest: before.is_resting(at), outcome: none }]
-      and @members[name].history == before.history
       and @members[name].last_call == at
       and result.index == before.calls.size
   }
@@ -200,12 +187,7 @@ pub fn Roster.place_call(edit self, name: Str, at: Minute) -> PlacedCall fails R
   edit member = @members.get(name) else fail :unknown_member
   earliest = member.first_in_order(at)
   if at < earliest { fail :out_of_order(earliest) }
-  var was_in_rest = false
-  if member.rest is some(rest) {
-    was_in_rest = rest.protects(at)
-    member.rest = rest.after_call(at) else fail :time_out_of_range
-  }
-
+  was_in_rest = member.schedule.restart(at) else fail :time_out_of_range
   member.last_call = at
   member.calls.push(Call { at, was_in_rest, outcome: none })
   PlacedCall { member: name, at, index: member.calls.size - 1 }
@@ -233,7 +215,7 @@ pub fn Roster.settle(edit self, take call: PlacedCall, outcome: Outcome) -> Repo
 
   claim result.at == old call.at and result.outcome == outcome
   claim result.was_in_rest == placed.was_in_rest
-  claim result.earliest_duty == before.rest?.end()
+  claim before.schedule.is_last_end(result.earliest_duty)
   claim @members[name] == Member { ..before, calls: @members[name].calls }
   claim @members[name].calls.size == before.calls.size
   claim every index, logged in @members[name].calls {
@@ -249,7 +231,7 @@ pub fn Roster.settle(edit self, take call: PlacedCall, outcome: Outcome) -> Repo
     at,
     outcome,
     was_in_rest: member.calls[index].was_in_rest,
-    earliest_duty: member.rest?.end(),
+    earliest_duty: member.schedule.latest()?.end(),
   }
 }
 
@@ -262,25 +244,31 @@ pub fn Roster.calls(self, name: Str) -> List<Call> fails Refusal {
   member.calls
 }
 
-// Returns the member's latest rest, or none if they've never had one.
-pub fn Roster.rest(self, name: Str) -> Rest? fails Refusal {
-  claim if @members.has(name) { succeeds } else { fails :unknown_member }
-  claim if succeeds { result == @members[name].rest }
-
-  member = @members.get(name) else fail :unknown_member
-  member.rest
-}
-
-// Returns the first minute at which the member may go on duty, or none if they've never had a rest.
-pub fn Roster.earliest_duty(self, name: Str) -> Minute? fails Refusal {
+// Returns the member's rests, in the order of the starts that they were first entered with.
+pub fn Roster.rests(self, name: Str) -> List<Rest> fails Refusal {
   claim if @members.has(name) { succeeds } else { fails :unknown_member }
   claim if succeeds {
-    if @members[name].rest is some(rest) {
-      result is some(duty) and duty == rest.start + rest.minimum
-    } else {
-      result is none
-    }
+    result == @members[name].schedule.entries.map(entry => entry.rest)
   }
+
+  member = @members.get(name) else fail :unknown_member
+  member.schedule.entries.map(entry => entry.rest)
+}
+
+// Returns the member's latest rest, or none if they have no rest. That's the one that ends last, or
+// the later listed on a tie.
+pub fn Roster.rest(self, name: Str) -> Rest? fails Refusal {
+  claim if @members.has(name) { succeeds } else { fails :unknown_member }
+  claim if succeeds { @members[name].schedule.is_latest(result) }
+
+  member = @members.get(name) else fail :unknown_member
+  member.schedule.latest()
+}
+
+// Returns the minute at which the member's latest rest ends, or none if they have no rest.
+pub fn Roster.earliest_duty(self, name: Str) -> Minute? fails Refusal {
+  claim if @members.has(name) { succeeds } else { fails :unknown_member }
+  claim if succeeds { @members[name].schedule.is_last_end(result) }
 
   @rest(name)?.end()
 }
@@ -295,13 +283,14 @@ pub fn Roster.next_call_time(self, name: Str, from: Minute) -> Minute fails Refu
   }
 
   member = @members.get(name) else fail :unknown_member
-  at = member.first_in_order(from)
-  if member.rest is some(rest) and rest.protects(at) { rest.end() } else { at }
+  member.schedule.first_gap(max(from, member.last_call), length: 1)
 }
 
 // The claims above are written in terms of these definitions.
 
-spec fn Member.is_in_order(self, at: Minute) -> Bool { at >= @last_call and not @history.has(at) }
+spec fn Member.is_in_order(self, at: Minute) -> Bool {
+  at >= @last_call and not @schedule.closes(at)
+}
 
 spec fn Member.is_first_in_order(self, at: Minute, from: Minute) -> Bool {
   at >= from and @is_in_order(at) and every earlier in from..at { not @is_in_order(earlier) }
@@ -311,18 +300,18 @@ spec fn Member.allows_rest(self, start: Minute, minimum: Int) -> Bool {
   minimum > 0
     and @is_in_order(start)
     and start + minimum <= Int.max_value()
-    and if @rest is some(rest) {
-      start >= rest.start + rest.minimum or (start >= rest.start and minimum >= rest.minimum)
+    and not @schedule.overlaps_several(start, start + minimum)
+    and every entry in @schedule.entries {
+      if entry.shares_time_with(start, start + minimum) {
+        start >= entry.rest.start and minimum >= entry.rest.minimum
+      }
     }
 }
 
-spec fn Member.is_resting(self, at: Minute) -> Bool {
-  @rest is some(rest) and rest.start <= at < rest.start + rest.minimum
-}
+spec fn Member.is_resting(self, at: Minute) -> Bool { @schedule.protects(at) }
 
 spec fn Member.allows_call(self, at: Minute) -> Bool {
-  @is_in_order(at)
-    and if @is_resting(at) and @rest is some(rest) { at + rest.minimum <= Int.max_value() }
+  @is_in_order(at) and not @schedule.restarts_out_of_range(at)
 }
 
 spec fn Member.has_reason_to_refuse_rest(
@@ -335,9 +324,12 @@ spec fn Member.has_reason_to_refuse_rest(
     :minimum_not_positive => minimum <= 0
     :time_out_of_range => start + minimum > Int.max_value()
     :out_of_order(earliest) => @is_first_in_order(earliest, start) and start < earliest
-    :would_move_rest_earlier(own) =>
-      @rest == own and (start < own.start or start + minimum < own.start + own.minimum)
-    :would_shorten_rest(own) => @rest == own and @is_resting(start) and minimum < own.minimum
+    :would_move_rest_earlier(own) => @schedule.would_replace(own, start, start + minimum)
+      and (start < own.start or start + minimum < own.start + own.minimum)
+    :would_shorten_rest(own) => @schedule.would_replace(own, start, start + minimum)
+      and own.protects(start)
+      and minimum < own.minimum
+    :overlaps_several_rests => @schedule.overlaps_several(start, start + minimum)
     :unknown_member | :already_a_member => false
   }
 }
@@ -345,14 +337,13 @@ spec fn Member.has_reason_to_refuse_rest(
 spec fn Member.has_reason_to_refuse_call(self, reason: Refusal, at: Minute) -> Bool {
   match reason {
     :out_of_order(earliest) => @is_first_in_order(earliest, at) and at < earliest
-    :time_out_of_range =>
-      @is_resting(at) and @rest is some(rest) and at + rest.minimum > Int.max_value()
+    :time_out_of_range => @schedule.restarts_out_of_range(at)
     else => false
   }
 }
 
 spec fn Member.is_free_for_call(self, at: Minute) -> Bool {
-  @allows_call(at) and not @is_resting(at)
+  at >= @last_call and not @schedule.has_in_stretch(at)
 }
 
 // The log has an unsettled call at this one's place and minute.
@@ -362,22 +353,9 @@ spec fn Member.has_open(self, call: PlacedCall) -> Bool {
   }
 }
 
-// The earliest duty time hasn't moved earlier.
-spec fn Member.keeps_rest_of(self, before: Member) -> Bool {
-  if before.rest is some(was) {
-    @rest is some(rest) and rest.start + rest.minimum >= was.start + was.minimum
-  }
-}
-
-// A call in any minute of the earlier rest is either refused, or restarts at least that minimum.
-spec fn Member.keeps_minimum_of(self, before: Member) -> Bool {
-  if before.rest is some(was) {
-    every minute in was.start..was.end() { @owes_after_call(minute, was.minimum) }
-  }
-}
-
-spec fn Member.owes_after_call(self, at: Minute, minimum: Int) -> Bool {
-  not @is_in_order(at) or (@is_resting(at) and @rest is some(rest) and rest.minimum >= minimum)
+// No rest has gone, moved earlier or become shorter, so the earliest duty time is no earlier.
+spec fn Member.keeps_rests_of(self, before: Member) -> Bool {
+  every was in before.schedule.entries { @schedule.keeps(was) }
 }
 
 // A minute that was protected or closed still is, so a call then is never passed as harmless, even
@@ -388,7 +366,7 @@ spec fn Member.keeps_protection_of(self, before: Member) -> Bool {
   }
 }
 
-// A minute that was free for a call still is, unless it's now in the rest or before a logged call.
+// A minute that was free for a call still is, unless it's now in a rest or before a logged call.
 spec fn Member.keeps_free_minutes_of(self, before: Member) -> Bool {
   every minute: Minute {
     if before.is_free_for_call(minute) {
@@ -410,12 +388,11 @@ internal spec fn Roster.logged(self, call: PlacedCall) -> Call {
   @members[call.member].calls[call.index]
 }
 
-internal spec fn Roster.guards_minute(self, name: Str, at: Minute) -> Bool {
-  @members.get(name) is some(member) and not member.is_free_for_call(at)
-}
-
-internal spec fn Roster.owes_after_call(self, name: Str, at: Minute, minimum: Int) -> Bool {
-  @members.get(name) is some(member) and member.owes_after_call(at, minimum)
+// The member has a rest that grew out of this one, or is this one.
+internal spec fn Roster.still_has(self, name: Str, rest: Rest) -> Bool {
+  @members.get(name) is some(member) and any entry in member.schedule.entries {
+    entry.first_start <= rest.start <= entry.rest.start and entry.rest.minimum >= rest.minimum
+  }
 }
 
 spec fn Roster.differs_only_in(self, name: Str, before: Roster) -> Bool {

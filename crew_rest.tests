@@ -28,6 +28,7 @@ test "a misspelled name isn't taken for a member who is free" {
   name = each("Ada", "ada ", "")
   expect roster.start_rest(name, start: 0, minimum: 600) fails :unknown_member
   expect roster.rest(name) fails :unknown_member
+  expect roster.rests(name) fails :unknown_member
   expect roster.earliest_duty(name) fails :unknown_member
   expect roster.call(name, at: 1200) fails :unknown_member
   expect roster.calls(name) fails :unknown_member
@@ -50,7 +51,7 @@ test "a rest can be moved later, made longer, or followed by a shorter one" {
 
 test "a rest can't be moved earlier or cut short" {
   var roster = sample_roster()
-  (start, minimum) = each((999, 700), (1000, 599), (1200, 399), (0, 600))
+  (start, minimum) = each((999, 700), (1000, 599), (1200, 399), (401, 600))
   expect roster.start_rest("ada", start, minimum) fails :would_move_rest_earlier(Rest {
     start: 1000,
     minimum: 600,
@@ -92,11 +93,12 @@ test "a refused rest's message gives the start and the end of the rest that the 
 fn message_of(refusal: Refusal) -> Text { "{refusal}" }
 
 test message_of {
-  :unknown_member       => "that member isn't on the roster"
-  :already_a_member     => "that member is already on the roster"
-  :minimum_not_positive => "a minimum rest has to be at least one minute"
-  :out_of_order(1650)   => "that member's record is closed until minute 1650"
-  :time_out_of_range    => "the rest would end after the last minute that can be counted"
+  :unknown_member         => "that member isn't on the roster"
+  :already_a_member       => "that member is already on the roster"
+  :minimum_not_positive   => "a minimum rest has to be at least one minute"
+  :out_of_order(1650)     => "that member's record is closed until minute 1650"
+  :time_out_of_range      => "the rest would end after the last minute that can be counted"
+  :overlaps_several_rests => "a new rest can't overlap more than one of that member's rests"
 }
 
 test "a shorter rest's message gives the end and the minimum of the rest that the member has" {
@@ -177,9 +179,18 @@ test "a call or a rest that's dated before the member's last call is refused" {
 
 test "a call in a rest that has been replaced isn't passed as harmless" {
   var roster = sample_roster()
+  roster.start_rest("ada", start: 1300, minimum: 600)
+  expect roster.call("ada", at: each(1000, 1299)) fails :out_of_order(1300)
+  expect roster.start_rest("ada", start: 1299, minimum: 700) fails :out_of_order(1300)
+  expect roster.call("ada", at: 1300).was_in_rest
+}
+
+test "a call tonight restarts tonight's rest, though tomorrow's has been entered" {
+  var roster = sample_roster()
   roster.start_rest("ada", start: 2400, minimum: 600)
-  expect roster.call("ada", at: 1599) fails :out_of_order(1600)
-  expect not roster.call("ada", at: 1600).was_in_rest
+  (at, was_in_rest, start) = each((1599, true, 1599), (1600, false, 1000))
+  expect roster.call("ada", at).was_in_rest == was_in_rest
+  expect roster.rests("ada").map(rest => rest.start) == [start, 2400]
 }
 
 test "a member can still be called before a planned rest that's repeated, changed or followed" {
@@ -198,6 +209,17 @@ test "a call is refused if the restarted rest would end too late to count" {
   expect roster.call("ada", at: Int.max_value() - 1) fails :time_out_of_range
   expect roster.members == before
   expect not roster.call("ada", at: Int.max_value()).was_in_rest
+}
+
+test "a call restarts none of its rests if one of them would end too late to count" {
+  var roster = sample_roster()
+  last = Int.max_value()
+  roster.start_rest("ada", start: last - 700, minimum: 100)
+  roster.start_rest("ada", start: last - 600, minimum: 600)
+  _ = roster.call("ada", at: last - 601)
+  before = copy roster.members
+  expect roster.call("ada", at: last - 599) fails :time_out_of_range
+  expect roster.members == before
 }
 
 test "a roster isn't waiting for another roster's call" {
@@ -245,7 +267,7 @@ test "the next call time isn't in the part of a rest that came before a restart"
   expect roster.next_call_time("ada", from: each(999, 1100, 1300, 1600)) == 1900
 }
 
-test "the next call time isn't in a rest that has been replaced" {
+test "the next call time isn't in a rest that has been replaced or followed" {
   var roster = sample_roster()
   (start, next) = each((2400, 1600), (1600, 2200), (1300, 1900))
   roster.start_rest("ada", start, minimum: 600)
@@ -254,12 +276,13 @@ test "the next call time isn't in a rest that has been replaced" {
 
 test "a member can be called between two replaced rests, but not in either" {
   var roster = sample_roster()
+  roster.start_rest("ada", start: 1599, minimum: 600)
   roster.start_rest("ada", start: 2400, minimum: 600)
   roster.start_rest("ada", start: 2430, minimum: 600)
-  expect roster.call("ada", at: each(1000, 1599)) fails :out_of_order(1600)
+  expect roster.call("ada", at: each(1000, 1598)) fails :out_of_order(1599)
   expect roster.call("ada", at: each(2400, 2429)) fails :out_of_order(2430)
   expect roster.next_call_time("ada", from: 2400) == 3030
-  expect not roster.call("ada", at: each(1600, 2399)).was_in_rest
+  expect not roster.call("ada", at: each(2199, 2399)).was_in_rest
 }
 
 test "the next call time is after a whole run of back-to-back rests" {
@@ -292,7 +315,7 @@ test "swapping two rosters' calls from different minutes panics" {
   }) fails tasks.StopReport { .. }
 }
 
-// This is the mix-up that `settle` can't see. See the open question in NOTES.md.
+// This is the mix-up that `settle` can't see. See README.md.
 test "swapping two rosters' matching calls swaps their outcomes, but leaves neither open" {
   var roster = sample_roster(), other = sample_roster()
   call = roster.place_call("ada", at: 1200)

@@ -9,24 +9,32 @@ import ./crew_rest { Minute, Outcome, Roster }
 pub fn call_when_told(edit roster: Roster, name: Str, from: Minute, outcome: Outcome) -> Bool {
   claim succeeds and result
 
-  rest_before = roster.rest(name) catch _ { return true }
+  rests_before = roster.rests(name) catch _ { return true }
   call = roster.place_call(name, roster.next_call_time(name, from))
   report = roster.settle(take call, outcome)
-  not report.was_in_rest and roster.rest(name) == rest_before
+  not report.was_in_rest and roster.rests(name) == rests_before
 }
 
-// A member who is called before they're due for duty, once their rest has begun, gets the whole of
-// their minimum rest after that call.
-pub fn call_during_rest(edit roster: Roster, name: Str, at: Minute, outcome: Outcome) -> Bool {
+// A member who is called during any rest of theirs gets the whole of its minimum after that call.
+pub fn call_during_rest(
+  edit roster: Roster,
+  name: Str,
+  index: Size,
+  at: Minute,
+  outcome: Outcome,
+) -> Bool {
   claim succeeds and result
 
-  rest = (roster.rest(name) catch _ { return true }) else return true
-  due = roster.earliest_duty(name) else return false
-  if at < rest.start or at >= due { return true }
+  rest = (roster.rests(name) catch _ { return true }).get(index) else return true
+  if at < rest.start or at >= rest.end() { return true }
   call = roster.place_call(name, at) catch _ { return true }
   report = roster.settle(take call, outcome)
+  restarted = roster.rests(name).get(index) else return false
+  reported = report.earliest_duty else return false
   duty = roster.earliest_duty(name) else return false
-  report.was_in_rest and report.earliest_duty == duty and i128(duty) - at == rest.minimum
+  report.was_in_rest
+    and i128(restarted.end()) - at == rest.minimum
+    and restarted.end() <= reported <= duty
 }
 
 pub type Step = add_member(Text) | start_rest(Text, Minute, Int) | call(Text, Minute, Outcome)
@@ -47,8 +55,8 @@ fn take_step(edit roster: Roster, step: Step) {
 pub fn settle_later(edit roster: Roster, name: Str, at: Minute, meanwhile: [Step]) -> Bool {
   claim result
 
-  rest = roster.rest(name) catch _ { return true }
-  was_resting = rest?.protects(at) else false
+  rests = roster.rests(name) catch _ { return true }
+  was_resting = rests.any(rest => rest.protects(at))
   call = roster.place_call(name, at) catch _ { return true }
   for step in meanwhile {
     invariant roster.is_waiting_for(call) and roster.logged(call).was_in_rest == was_resting
@@ -64,16 +72,17 @@ pub fn settle_later(edit roster: Roster, name: Str, at: Minute, meanwhile: [Step
 pub fn once_protected(
   edit roster: Roster,
   name: Str,
+  index: Size,
   at: Minute,
   since: [Step],
   from: Minute,
 ) -> Bool {
   claim succeeds and result
 
-  rest = (roster.rest(name) catch _ { return true }) else return true
+  rest = (roster.rests(name) catch _ { return true }).get(index) else return true
   if not rest.protects(at) { return true }
   for step in since {
-    invariant roster.guards_minute(name, at)
+    invariant roster.still_has(name, rest)
 
     take_step(edit roster, step) catch _ { continue }
   }
@@ -85,13 +94,19 @@ pub fn once_protected(
 
 // A call at a minute that was ever part of a member's rest leaves them at least that rest's minimum
 // before duty, whatever has happened since.
-pub fn minimum_is_kept(edit roster: Roster, name: Str, at: Minute, since: [Step]) -> Bool {
+pub fn minimum_is_kept(
+  edit roster: Roster,
+  name: Str,
+  index: Size,
+  at: Minute,
+  since: [Step],
+) -> Bool {
   claim succeeds and result
 
-  rest = (roster.rest(name) catch _ { return true }) else return true
+  rest = (roster.rests(name) catch _ { return true }).get(index) else return true
   if not rest.protects(at) { return true }
   for step in since {
-    invariant roster.owes_after_call(name, at, rest.minimum)
+    invariant roster.still_has(name, rest)
 
     take_step(edit roster, step) catch _ { continue }
   }

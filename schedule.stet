@@ -244,6 +244,40 @@ internal spec fn Schedule.overlaps_only(self, index: Int, start: Int, end: Int) 
     and every other, entry in @entries { entry.shares_time_with(start, end) == (other == index) }
 }
 
+internal spec fn Schedule.would_replace(self, rest: Rest, start: Int, end: Int) -> Bool {
+  any index, entry in @entries { entry.rest == rest and @overlaps_only(index, start, end) }
+}
+
+// The rest was added if it overlapped nothing, and otherwise replaced what it overlapped. The
+// others are as they were.
+internal spec fn Schedule.has_entered(self, before: Schedule, start: Int, minimum: Int) -> Bool {
+  any index, entry in @entries {
+    entry.rest.start == start
+      and entry.rest.minimum == minimum
+      and if before.is_clear(start, start + minimum) {
+        entry.first_start == start and @entries.without(index) == before.entries
+      } else {
+        before.overlaps_only(index, start, start + minimum)
+          and entry.first_start == before.entries[index].first_start
+          and @entries == before.entries.with_item_at(index, entry)
+      }
+  }
+}
+
+// The rest is still there, and is no earlier and no shorter.
+internal spec fn Schedule.keeps(self, was: Entry) -> Bool {
+  any entry in @entries {
+    entry.first_start == was.first_start
+      and entry.rest.start >= was.rest.start
+      and entry.rest.minimum >= was.rest.minimum
+  }
+}
+
+internal spec fn Schedule.is_last_end(self, minute: Minute?) -> Bool {
+  end = minute else return @entries.is_empty()
+  @entries.any(entry => entry.end() == end) and @entries.all(entry => entry.end() <= end)
+}
+
 internal spec fn Schedule.overlaps_several(self, start: Int, end: Int) -> Bool {
   any index, entry in @entries {
     entry.shares_time_with(start, end)

@@ -14,6 +14,7 @@ type Answer =
   | out_of_order(Int)
   | earlier_than(List<Int>)
   | shorter_than(List<Int>)
+  | several
 
 fn answer_of(refusal: Refusal) -> Answer {
   match refusal {
@@ -21,16 +22,32 @@ fn answer_of(refusal: Refusal) -> Answer {
     :out_of_order(earliest) => :out_of_order(earliest)
     :would_move_rest_earlier(rest) => :earlier_than(minutes_from(rest.start, rest.minimum))
     :would_shorten_rest(rest) => :shorter_than(minutes_from(rest.start, rest.minimum))
+    :overlaps_several_rests => :several
     else => panic("no step should be refused with: {refusal}")
   }
 }
 
-type Model { protected: List<Int> = [], calls: List<Call> = [], replaced: List<Int> = [] }
+// A rest has the minutes that it protects now, and those that it has given up.
+type Planned { protected: List<Int>, given_up: List<Int> = [] }
+type Model { rests: List<Planned> = [], calls: List<Call> = [] }
 
 fn minutes_from(start: Int, count: Int) -> List<Int> { List.filled_by(count, n => start + n) }
 
+fn Planned.stretch(self) -> List<Int> { @given_up + @protected }
+
+fn Planned.move_to(edit self, start: Int, minimum: Int) {
+  @given_up.extend(@protected.filter(minute => minute < start))
+  @protected = minutes_from(start, minimum)
+}
+
+fn Model.protects(self, at: Int) -> Bool { @rests.any(rest => rest.protected.has(at)) }
+
+fn Model.is_in_stretch(self, at: Int) -> Bool {
+  @protects(at) or @rests.any(rest => rest.given_up.has(at))
+}
+
 fn Model.is_in_order(self, at: Int) -> Bool {
-  @calls.all(call => call.at <= at) and not @replaced.has(at)
+  @calls.all(call => call.at <= at) and (@protects(at) or not @is_in_stretch(at))
 }
 
 fn Model.first_in_order(self, from: Int) -> Int {
@@ -39,34 +56,50 @@ fn Model.first_in_order(self, from: Int) -> Int {
   at
 }
 
-fn Model.earliest_duty(self) -> Int? { @protected.last().map(minute => minute + 1) }
+fn Model.earliest_duty(self) -> Int? {
+  @rests.flat_map(rest => rest.protected).max().map(minute => minute + 1)
+}
+
+fn Model.latest(self) -> List<Int>? {
+  end = try @earliest_duty()
+  @rests.last_where(rest => rest.protected.has(end - 1))?.protected
+}
 
 fn Model.next_call_time(self, from: Int) -> Int {
   var at = from
-  while @protected.has(at) or not @is_in_order(at) { at += 1 }
+  while @is_in_stretch(at) or not @is_in_order(at) { at += 1 }
   at
 }
 
 fn Model.rest(edit self, start: Int, minimum: Int) -> Answer {
   if minimum == 0 { return :empty }
   if not @is_in_order(start) { return :out_of_order(@first_in_order(start)) }
-  if @protected.first() is some(first) {
-    if start < first or @protected.any(minute => minute >= start + minimum) {
-      return :earlier_than(@protected)
+  minutes = minutes_from(start, minimum)
+  overlaps = @rests.map(rest => rest.stretch().any(minute => minutes.has(minute)))
+  if overlaps.count(does => does) > 1 { return :several }
+  if overlaps.find(true) is some(index) {
+    protected = @rests[index].protected
+    if start < protected[0] or protected.any(minute => minute >= start + minimum) {
+      return :earlier_than(protected)
     }
 
-    if @protected.has(start) and minimum < @protected.size { return :shorter_than(@protected) }
-    @replaced.extend(@protected.filter(minute => minute < start))
+    if minimum < protected.size { return :shorter_than(protected) }
+    @rests[index].move_to(start, minimum)
+  } else {
+    @rests.push(Planned { protected: minutes })
+    @rests.sort_by(rest => rest.stretch()[0])
   }
 
-  @protected = minutes_from(start, minimum)
   :allowed
 }
 
 fn Model.place(edit self, at: Int) -> Answer {
   if not @is_in_order(at) { return :out_of_order(@first_in_order(at)) }
-  was_in_rest = @protected.has(at)
-  if was_in_rest { @protected = minutes_from(at, @protected.size) }
+  was_in_rest = @protects(at)
+  for edit rest in @rests {
+    if rest.protected.has(at) { rest.move_to(at, rest.protected.size) }
+  }
+
   @calls.push(Call { at, was_in_rest, outcome: none })
   :allowed
 }
@@ -85,7 +118,9 @@ fn settle(edit roster: Roster, edit models: [Model], take ringing: Ringing, outc
 
 fn agrees(roster: Roster, name: Str, model: Model) -> Bool {
   roster.calls(name) == model.calls
-    and roster.rest(name)?.start == model.protected.first()
+    and roster.rests(name).map(rest => minutes_from(rest.start, rest.minimum))
+      == model.rests.map(rest => rest.protected)
+    and roster.rest(name).map(rest => minutes_from(rest.start, rest.minimum)) == model.latest()
     and roster.earliest_duty(name) == model.earliest_duty()
     and minutes_from(-6, 50)
       .all(from => roster.next_call_time(name, from) == model.next_call_time(from))

@@ -1,0 +1,60 @@
+// An office plans several rests for one member. A rest is written (start, minimum).
+import crew_rest { Minute, Report, Roster }
+
+fn roster_with(rests: [(Minute, Int)]) -> Roster {
+  var roster = Roster.new()
+  roster.add_member("ada")
+  for (start, minimum) in rests { roster.start_rest("ada", start, minimum) }
+  roster
+}
+
+fn listed(roster: Roster) -> List<(Minute, Int)> {
+  roster.rests("ada").map(rest => (rest.start, rest.minimum))
+}
+
+fn call(edit roster: Roster, at: Minute) -> Report {
+  placed = roster.place_call("ada", at)
+  roster.settle(take placed, :accepted)
+}
+
+test "a call restarts the first of two rests, and leaves the time between them free" {
+  var roster = roster_with([(1000, 600), (2400, 600)])
+  expect call(edit roster, at: 1200).was_in_rest
+  expect listed(roster) == [(1200, 600), (2400, 600)]
+  expect roster.earliest_duty("ada") == 3000
+  expect roster.next_call_time("ada", from: 1300) == 1800
+  expect roster.next_call_time("ada", from: 2400) == 3000
+  expect call(edit roster, at: 2000) is Report { was_in_rest: false, earliest_duty: some(3000), .. }
+}
+
+test "a restarted rest runs into the next, and a call in both restarts both" {
+  var roster = roster_with([(1000, 600), (1700, 480)])
+  expect call(edit roster, at: 1500).earliest_duty == 2180
+  expect listed(roster) == [(1500, 600), (1700, 480)]
+  expect call(edit roster, at: 1750).earliest_duty == 2350
+  expect listed(roster) == [(1750, 600), (1750, 480)]
+  expect roster.rest("ada").map(rest => (rest.start, rest.minimum)) == (1750, 600)
+  _ = call(edit roster, at: 2230)
+  expect listed(roster) == [(2230, 600), (1750, 480)]
+}
+
+test "rests can be entered in any order, and one can only replace a single other" {
+  var roster = roster_with([(3000, 600), (1000, 600), (1600, 300)])
+  expect listed(roster) == [(1000, 600), (1600, 300), (3000, 600)]
+  expect roster.next_call_time("ada", from: 1000) == 1900
+
+  last = roster.rests("ada")[2]
+  expect roster.start_rest("ada", 1500, 600) fails :overlaps_several_rests
+  expect roster.start_rest("ada", 2900, 600) fails :would_move_rest_earlier(own) and own == last
+  expect roster.start_rest("ada", 3300, 300) fails :would_shorten_rest(own) and own == last
+  roster.start_rest("ada", 3100, 600)
+  expect listed(roster) == [(1000, 600), (1600, 300), (3100, 600)]
+}
+
+test "a minute that one rest gave up is open again once another protects it" {
+  var roster = roster_with([(300, 600), (1000, 600), (1030, 600)])
+  _ = call(edit roster, at: 800)
+  expect listed(roster) == [(800, 600), (1030, 600)]
+  expect call(edit roster, at: 1010) is Report { was_in_rest: true, earliest_duty: some(1630), .. }
+  expect listed(roster) == [(1010, 600), (1030, 600)]
+}
