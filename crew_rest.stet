@@ -24,7 +24,8 @@ pub unique type PlacedCall {
 // A call in a member's log. It has no outcome until it's settled.
 pub data Call { at: Minute, was_in_rest: Bool, outcome: Outcome? }
 
-// How a call ended. `earliest_duty` is the member's at the time of settling.
+// How a call ended. `earliest_duty` is as things stand at settling. After a call in rest, it's the
+// first minute from the call's that's in no stretch. After any other, it's the latest rest's end.
 pub data Report { at: Minute, outcome: Outcome, was_in_rest: Bool, earliest_duty: Minute? }
 
 // Why a request was refused. A refused request changes nothing.
@@ -37,6 +38,8 @@ pub type Refusal =
   | out_of_order(Minute)           // This holds the next time that would be in order.
   | time_out_of_range
   | overlaps_several_rests
+  | length_not_positive
+  | duty_out_of_range
 
 Refusal is Shown {
   fn text(self) -> Text {
@@ -51,6 +54,8 @@ Refusal is Shown {
       :out_of_order(earliest) => "that member's record is closed until minute {earliest}"
       :time_out_of_range => "the rest would end after the last minute that can be counted"
       :overlaps_several_rests => "a new rest can't overlap more than one of that member's rests"
+      :length_not_positive => "a duty has to be at least one minute long"
+      :duty_out_of_range => "the duty would end after the last minute that can be counted"
     }
   }
 }
@@ -215,7 +220,12 @@ pub fn Roster.settle(edit self, take call: PlacedCall, outcome: Outcome) -> Repo
 
   claim result.at == old call.at and result.outcome == outcome
   claim result.was_in_rest == placed.was_in_rest
-  claim before.schedule.is_last_end(result.earliest_duty)
+  claim if result.was_in_rest {
+    result.earliest_duty is some(duty) and before.schedule.is_first_gap(duty, result.at, 1)
+  } else {
+    before.schedule.is_last_end(result.earliest_duty)
+  }
+
   claim @members[name] == Member { ..before, calls: @members[name].calls }
   claim @members[name].calls.size == before.calls.size
   claim every index, logged in @members[name].calls {
@@ -227,12 +237,14 @@ pub fn Roster.settle(edit self, take call: PlacedCall, outcome: Outcome) -> Repo
   PlacedCall { member: called, at, index } = take call
   edit member = @members[called]
   member.calls[index].outcome = outcome
-  Report {
-    at,
-    outcome,
-    was_in_rest: member.calls[index].was_in_rest,
-    earliest_duty: member.schedule.latest()?.end(),
+  was_in_rest = member.calls[index].was_in_rest
+  earliest_duty: Minute? = if was_in_rest {
+    member.schedule.first_gap(at, length: 1)
+  } else {
+    member.schedule.latest()?.end()
   }
+
+  Report { at, outcome, was_in_rest, earliest_duty }
 }
 
 // Returns every call that's been placed to the member, oldest first.
@@ -271,6 +283,31 @@ pub fn Roster.earliest_duty(self, name: Str) -> Minute? fails Refusal {
   claim if succeeds { @members[name].schedule.is_last_end(result) }
 
   @rest(name)?.end()
+}
+
+// Returns the first start, at or after `from`, at which a duty of `length` minutes overlaps none of
+// the member's stretches. Another call or a new rest can change the answer.
+pub fn Roster.next_duty_time(self, name: Str, from: Minute, length: Int) -> Minute fails Refusal {
+  claim if succeeds {
+    @members.get(name) is some(member)
+      and 0 < length <= Int.max_value() - result
+      and member.schedule.is_first_gap(result, from, length)
+  }
+
+  // The reason that's given for a refusal is true.
+  claim if fails refusal {
+    if @members.get(name) is some(member) {
+      member.has_reason_to_refuse_duty(refusal, from, length)
+    } else {
+      refusal is :unknown_member
+    }
+  }
+
+  member = @members.get(name) else fail :unknown_member
+  if length <= 0 { fail :length_not_positive }
+  start = member.schedule.first_gap(from, length)
+  if start > Int.max_value() - length { fail :duty_out_of_range }
+  start
 }
 
 // Returns the first minute, at or after `from`, at which a call can be placed to the member without
@@ -330,7 +367,7 @@ spec fn Member.has_reason_to_refuse_rest(
       and own.protects(start)
       and minimum < own.minimum
     :overlaps_several_rests => @schedule.overlaps_several(start, start + minimum)
-    :unknown_member | :already_a_member => false
+    else => false
   }
 }
 
@@ -338,6 +375,16 @@ spec fn Member.has_reason_to_refuse_call(self, reason: Refusal, at: Minute) -> B
   match reason {
     :out_of_order(earliest) => @is_first_in_order(earliest, at) and at < earliest
     :time_out_of_range => @schedule.restarts_out_of_range(at)
+    else => false
+  }
+}
+
+spec fn Member.has_reason_to_refuse_duty(self, reason: Refusal, from: Minute, length: Int) -> Bool {
+  match reason {
+    :length_not_positive => length <= 0
+    :duty_out_of_range => length > 0 and every start in from..Int.max_value() - length + 1 {
+      not @schedule.is_clear(start, start + length)
+    }
     else => false
   }
 }

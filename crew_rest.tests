@@ -33,6 +33,7 @@ test "a misspelled name isn't taken for a member who is free" {
   expect roster.call(name, at: 1200) fails :unknown_member
   expect roster.calls(name) fails :unknown_member
   expect roster.next_call_time(name, from: 1200) fails :unknown_member
+  expect roster.next_duty_time(name, from: 1200, length: 60) fails :unknown_member
 }
 
 test "adding a member again doesn't wipe out their rest" {
@@ -99,6 +100,8 @@ test message_of {
   :out_of_order(1650)     => "that member's record is closed until minute 1650"
   :time_out_of_range      => "the rest would end after the last minute that can be counted"
   :overlaps_several_rests => "a new rest can't overlap more than one of that member's rests"
+  :length_not_positive    => "a duty has to be at least one minute long"
+  :duty_out_of_range      => "the duty would end after the last minute that can be counted"
 }
 
 test "a shorter rest's message gives the end and the minimum of the rest that the member has" {

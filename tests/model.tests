@@ -5,7 +5,12 @@ import crew_rest { Call, Outcome, PlacedCall, Refusal, Report, Roster }
 type Name = ada | ben
 type Time = Int where -5 <= it <= 30
 type Length = Int where 0 <= it <= 12
-type Step = rest(Name, Time, Length) | place(Name, Time) | settle(u8, Outcome)
+
+type Step =
+  | rest(Name, Time, Length)
+  | place(Name, Time)
+  | settle(u8, Outcome)
+  | duty(Name, Time, Length)
 
 // A Refusal can hold a Rest, which only the package can make, so the model has its own answers.
 type Answer =
@@ -71,6 +76,12 @@ fn Model.next_call_time(self, from: Int) -> Int {
   at
 }
 
+fn Model.next_duty_time(self, from: Int, length: Int) -> Int {
+  var start = from
+  while minutes_from(start, length).any(minute => @is_in_stretch(minute)) { start += 1 }
+  start
+}
+
 fn Model.rest(edit self, start: Int, minimum: Int) -> Answer {
   if minimum == 0 { return :empty }
   if not @is_in_order(start) { return :out_of_order(@first_in_order(start)) }
@@ -113,7 +124,13 @@ fn settle(edit roster: Roster, edit models: [Model], take ringing: Ringing, outc
   edit model = models[Int(name)]
   model.calls[index].outcome = outcome
   Call { at, was_in_rest, .. } = model.calls[index]
-  expect report == Report { at, outcome, was_in_rest, earliest_duty: model.earliest_duty() }
+  earliest_duty: Int? = if was_in_rest {
+    model.next_duty_time(at, 1)
+  } else {
+    model.earliest_duty()
+  }
+
+  expect report == Report { at, outcome, was_in_rest, earliest_duty }
 }
 
 fn agrees(roster: Roster, name: Str, model: Model) -> Bool {
@@ -156,6 +173,15 @@ test "a roster agrees with a list of protected minutes" (steps: List<Step>) {
       }
       :settle(pick, outcome) => if not ringing.is_empty() {
         settle(edit roster, edit models, ringing.remove(Int(pick) % ringing.size), outcome)
+      }
+      :duty(name, from, length) => {
+        start: Int? = roster.next_duty_time(name.name, from, length) catch refusal {
+          expect refusal is :length_not_positive
+          none
+        }
+
+        expect (start is none) == (length == 0)
+        expect length == 0 or start == models[Int(name)].next_duty_time(from, length)
       }
     }
 
