@@ -40,6 +40,8 @@ pub type Refusal =
   | overlaps_several_rests
   | length_not_positive
   | duty_out_of_range
+  | no_such_rest
+  | rest_has_begun
 
 Refusal is Shown {
   fn text(self) -> Text {
@@ -56,6 +58,8 @@ Refusal is Shown {
       :overlaps_several_rests => "a new rest can't overlap more than one of that member's rests"
       :length_not_positive => "a duty has to be at least one minute long"
       :duty_out_of_range => "the duty would end after the last minute that can be counted"
+      :no_such_rest => "that member has no rest that starts at that minute"
+      :rest_has_begun => "a rest can only be withdrawn before the start that it was first given"
     }
   }
 }
@@ -86,10 +90,16 @@ pub unique type Roster { members: Map<Text, Member> }
   claim every pub method {
     every name, before in old @members {
       @members.get(name) is some(after)
-        and after.keeps_rests_of(before)
-        and after.keeps_protection_of(before)
+        and after.keeps_begun_rests_of(before, before.last_call)
         and after.keeps_free_minutes_of(before)
         and after.keeps_calls_of(before)
+    }
+  }
+  claim every pub method except [withdraw_rest] {
+    every name, before in old @members {
+      @members.get(name) is some(after)
+        and after.keeps_rests_of(before)
+        and after.keeps_protection_of(before)
     }
   }
 
@@ -156,6 +166,39 @@ pub fn Roster.start_rest(edit self, name: Str, start: Minute, minimum: Int) fail
     }
     :across_several => fail :overlaps_several_rests
   }
+}
+
+// Removes the member's rest that now starts at `start`, with its whole stretch, unless that has
+// begun by the minute `now`. That minute isn't recorded.
+pub fn Roster.withdraw_rest(edit self, name: Str, start: Minute, now: Minute) fails Refusal {
+  claim succeeds
+    == ((old @members).get(name) is some(member) and member.allows_withdrawal(start, now))
+  claim if succeeds and (old @members).get(name) is some(before) {
+    @members[name] == Member { ..before, schedule: @members[name].schedule }
+      and @members[name].schedule.has_withdrawn(before.schedule, start, now)
+  }
+
+  claim if (old @members).get(name) is some(before) {
+    @members[name].keeps_begun_rests_of(before, now)
+  }
+
+  // The reason that's given for a refusal is true.
+  claim if fails refusal {
+    if (old @members).get(name) is some(before) {
+      before.has_reason_to_refuse_withdrawal(refusal, start, now)
+    } else {
+      refusal is :unknown_member
+    }
+  }
+
+  claim if fails { identical(self, old self) }
+  claim @differs_only_in(name, old self)
+
+  edit member = @members.get(name) else fail :unknown_member
+  index = member.schedule.find(start) else fail :no_such_rest
+  if now < member.last_call { fail :out_of_order(member.last_call) }
+  if member.schedule.entries[index].first_start <= now { fail :rest_has_begun }
+  member.schedule.remove(index)
 }
 
 // Records a call, which should be done before ringing. Each of the member's rests that it's inside
@@ -351,6 +394,11 @@ spec fn Member.allows_call(self, at: Minute) -> Bool {
   @is_in_order(at) and not @schedule.restarts_out_of_range(at)
 }
 
+spec fn Member.allows_withdrawal(self, start: Minute, now: Minute) -> Bool {
+  now >= @last_call
+    and any entry in @schedule.entries { entry.rest.start == start and now < entry.first_start }
+}
+
 spec fn Member.has_reason_to_refuse_rest(
   self,
   reason: Refusal,
@@ -389,6 +437,21 @@ spec fn Member.has_reason_to_refuse_duty(self, reason: Refusal, from: Minute, le
   }
 }
 
+spec fn Member.has_reason_to_refuse_withdrawal(
+  self,
+  reason: Refusal,
+  start: Minute,
+  now: Minute,
+) -> Bool {
+  match reason {
+    :no_such_rest => @schedule.entries.all(entry => entry.rest.start != start)
+    :out_of_order(earliest) => earliest == @last_call and now < earliest
+    :rest_has_begun =>
+      @schedule.entries.any(entry => entry.rest.start == start and entry.first_start <= now)
+    else => false
+  }
+}
+
 spec fn Member.is_free_for_call(self, at: Minute) -> Bool {
   at >= @last_call and not @schedule.has_in_stretch(at)
 }
@@ -403,6 +466,13 @@ spec fn Member.has_open(self, call: PlacedCall) -> Bool {
 // No rest has gone, moved earlier or become shorter, so the earliest duty time is no earlier.
 spec fn Member.keeps_rests_of(self, before: Member) -> Bool {
   every was in before.schedule.entries { @schedule.keeps(was) }
+}
+
+// The same, for just the rests whose stretches had begun by the given minute.
+spec fn Member.keeps_begun_rests_of(self, before: Member, now: Minute) -> Bool {
+  every was in before.schedule.entries {
+    if was.first_start <= now { @schedule.keeps(was) }
+  }
 }
 
 // A minute that was protected or closed still is, so a call then is never passed as harmless, even

@@ -27,6 +27,7 @@ test "a misspelled name isn't taken for a member who is free" {
   var roster = sample_roster()
   name = each("Ada", "ada ", "")
   expect roster.start_rest(name, start: 0, minimum: 600) fails :unknown_member
+  expect roster.withdraw_rest(name, start: 1000, now: 0) fails :unknown_member
   expect roster.rest(name) fails :unknown_member
   expect roster.rests(name) fails :unknown_member
   expect roster.earliest_duty(name) fails :unknown_member
@@ -72,6 +73,17 @@ test "a rest can't be overlapped by a shorter one, even one that ends later" {
   expect roster.members == sample_roster().members
 }
 
+test "a refused withdrawal changes nothing, and an accepted one leaves no trace" {
+  var roster = sample_roster()
+  expect roster.withdraw_rest("ada", start: 1000, now: 1000) fails :rest_has_begun
+  expect roster.withdraw_rest("ben", start: 1000, now: 0) fails :no_such_rest
+  (start, minimum) = each((0, 600), (1600, 100_000))
+  roster.start_rest("ada", start, minimum)
+  roster.start_rest("ada", start + 30, minimum)
+  roster.withdraw_rest("ada", start + 30, now: start - 1)
+  expect roster.members == sample_roster().members
+}
+
 test "an empty rest, or one that ends too late to count, is refused" {
   var roster = sample_roster()
   expect roster.start_rest("ben", start: 0, minimum: each(0, -600)) fails :minimum_not_positive
@@ -102,6 +114,8 @@ test message_of {
   :overlaps_several_rests => "a new rest can't overlap more than one of that member's rests"
   :length_not_positive    => "a duty has to be at least one minute long"
   :duty_out_of_range      => "the duty would end after the last minute that can be counted"
+  :no_such_rest           => "that member has no rest that starts at that minute"
+  :rest_has_begun         => "a rest can only be withdrawn before the start that it was first given"
 }
 
 test "a shorter rest's message gives the end and the minimum of the rest that the member has" {

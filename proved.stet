@@ -3,7 +3,7 @@
 // This makes each function prove that `settle` is only given a call that the roster is waiting for.
 must only panic explicitly
 
-import ./crew_rest { Minute, Outcome, Roster }
+import ./crew_rest { Minute, Outcome, Rest, Roster }
 
 // A dispatcher who waits for the time that was given is never refused, and disturbs nobody.
 pub fn call_when_told(edit roster: Roster, name: Str, from: Minute, outcome: Outcome) -> Bool {
@@ -37,17 +37,27 @@ pub fn call_during_rest(
     and restarted.end() <= reported <= duty
 }
 
-pub type Step = add_member(Text) | start_rest(Text, Minute, Int) | call(Text, Minute, Outcome)
+pub type Step =
+  | add_member(Text)
+  | start_rest(Text, Minute, Int)
+  | withdraw_rest(Text, Minute, Minute)
+  | call(Text, Minute, Outcome)
 
 fn take_step(edit roster: Roster, step: Step) {
   match step {
     :add_member(name) => roster.add_member(name)
     :start_rest(name, start, minimum) => roster.start_rest(name, start, minimum)
+    :withdraw_rest(name, start, now) => roster.withdraw_rest(name, start, now)
     :call(name, at, outcome) => {
       call = roster.place_call(name, at)
       _ = roster.settle(take call, outcome)
     }
   }
+}
+
+// Says whether the step could be a withdrawal of this rest that's dated before it starts.
+fn could_withdraw(step: Step, name: Str, rest: Rest) -> Bool {
+  step is :withdraw_rest(member, start, now) and member == name and now < rest.start <= start
 }
 
 // A call can always be settled, whatever happens to the roster while the phone rings, and its
@@ -68,7 +78,7 @@ pub fn settle_later(edit roster: Roster, name: Str, at: Minute, meanwhile: [Step
 }
 
 // Once a minute has been part of a member's rest, it's never given as the time to call them, and a
-// call at that minute is never reported as harmless, whatever has happened since.
+// call at that minute is never reported as harmless, unless the rest was withdrawn before it began.
 pub fn once_protected(
   edit roster: Roster,
   name: Str,
@@ -84,6 +94,7 @@ pub fn once_protected(
   for step in since {
     invariant roster.still_has(name, rest)
 
+    if could_withdraw(step, name, rest) { return true }
     take_step(edit roster, step) catch _ { continue }
   }
 
@@ -93,7 +104,7 @@ pub fn once_protected(
 }
 
 // A call at a minute that was ever part of a member's rest leaves them at least that rest's minimum
-// before duty, whatever has happened since.
+// before duty, unless the rest was withdrawn before it began.
 pub fn minimum_is_kept(
   edit roster: Roster,
   name: Str,
@@ -108,6 +119,7 @@ pub fn minimum_is_kept(
   for step in since {
     invariant roster.still_has(name, rest)
 
+    if could_withdraw(step, name, rest) { return true }
     take_step(edit roster, step) catch _ { continue }
   }
 

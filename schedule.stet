@@ -89,6 +89,15 @@ internal fn Schedule.replace(edit self, index: Size, rest: Rest) {
   extend_reach(edit @reach, @entries, index, index + 1)
 }
 
+internal fn Schedule.remove(edit self, index: Size) {
+  proved require index < @entries.size
+
+  claim @entries == (old @entries).without(index)
+
+  @entries.remove(index)
+  @reach.remove(index)
+}
+
 // Restarts every rest that protects the minute, and says whether any did. If one would then end
 // later than an Int can say, it returns none and changes nothing.
 internal fn Schedule.restart(edit self, at: Minute) -> Bool? {
@@ -131,6 +140,24 @@ fn extend_reach(edit reach: [Minute], entries: [Entry], low: Size, high: Size) {
     end = max(end, max(reach[index], entries[index].rest.end()))
     reach[index] = end
   }
+}
+
+// Returns the index of the last listed rest that now starts at the given minute.
+internal fn Schedule.find(self, start: Minute) -> Size? {
+  claim if result is some(index) {
+    index < @entries.size and @entries[index].rest.start == start
+  }
+
+  claim every index, entry in @entries {
+    if entry.rest.start == start { result is some(found) and index <= found }
+  }
+
+  (low, high) = @near(start, start)
+  for index in reverse low..high {
+    if @entries[index].rest.start == start { return index }
+  }
+
+  none
 }
 
 // Returns the rest that ends last, or the later listed on a tie.
@@ -261,6 +288,14 @@ internal spec fn Schedule.has_entered(self, before: Schedule, start: Int, minimu
           and entry.first_start == before.entries[index].first_start
           and @entries == before.entries.with_item_at(index, entry)
       }
+  }
+}
+
+// One rest has gone, which had that start and whose stretch hadn't begun. The others are as they
+// were.
+internal spec fn Schedule.has_withdrawn(self, before: Schedule, start: Int, now: Int) -> Bool {
+  any index, was in before.entries {
+    was.rest.start == start and now < was.first_start and @entries == before.entries.without(index)
   }
 }
 

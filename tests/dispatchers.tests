@@ -2,7 +2,7 @@
 import crew_rest { Call, Outcome, Report, Roster }
 import tasks
 
-shared port Office = Roster { place_call, settle, calls, earliest_duty }
+shared port Office = Roster { place_call, settle, calls, earliest_duty, withdraw_rest }
 
 fn minute_now(opened: MonotonicTime) -> Int { (Clock.monotonic() - opened).seconds() / 60 }
 
@@ -68,6 +68,34 @@ test "when dispatchers race, a call that's overtaken is refused and never moves 
         .sorted_by(report => report.at)
         .map(report => Call { at: report.at, was_in_rest: true, outcome: :accepted })
       expect Office.earliest_duty("ada") == 630
+    })
+  }
+}
+
+// Returns whether Ada's rest from minute 10 was withdrawn, by a planner who noted minute 9.
+fn withdraw() -> Bool {
+  _ = tasks.sleep(1m)
+  Office.withdraw_rest("ada", start: 10, now: 9) catch :out_of_order(10) { return false }
+  true
+}
+
+test "when a withdrawal races a call, either the rest goes first or the call keeps it" {
+  var roster = Roster.new()
+  roster.add_member("ada")
+  roster.start_rest("ada", start: 10, minimum: 600)
+
+  with Office = take roster {
+    simulate(() => {
+      (was_withdrawn, report) = tasks.all(() => withdraw(), () => dispatch_at(10))
+      duty: Int? = if was_withdrawn { none } else { 610 }
+      expect report == Report {
+        at: 10,
+        outcome: :accepted,
+        was_in_rest: not was_withdrawn,
+        earliest_duty: duty,
+      }
+
+      expect Office.earliest_duty("ada") == duty
     })
   }
 }

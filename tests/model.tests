@@ -6,11 +6,14 @@ type Name = ada | ben
 type Time = Int where -5 <= it <= 30
 type Length = Int where 0 <= it <= 12
 
+type Start = minute(Time) | of_rest(u8)  // A random minute would seldom be a rest's start.
+
 type Step =
   | rest(Name, Time, Length)
   | place(Name, Time)
   | settle(u8, Outcome)
   | duty(Name, Time, Length)
+  | withdraw(Name, Start, Time)
 
 // A Refusal can hold a Rest, which only the package can make, so the model has its own answers.
 type Answer =
@@ -20,6 +23,8 @@ type Answer =
   | earlier_than(List<Int>)
   | shorter_than(List<Int>)
   | several
+  | missing
+  | begun
 
 fn answer_of(refusal: Refusal) -> Answer {
   match refusal {
@@ -28,6 +33,8 @@ fn answer_of(refusal: Refusal) -> Answer {
     :would_move_rest_earlier(rest) => :earlier_than(minutes_from(rest.start, rest.minimum))
     :would_shorten_rest(rest) => :shorter_than(minutes_from(rest.start, rest.minimum))
     :overlaps_several_rests => :several
+    :no_such_rest => :missing
+    :rest_has_begun => :begun
     else => panic("no step should be refused with: {refusal}")
   }
 }
@@ -104,6 +111,25 @@ fn Model.rest(edit self, start: Int, minimum: Int) -> Answer {
   :allowed
 }
 
+fn Model.withdraw(edit self, start: Int, now: Int) -> Answer {
+  index = @rests.find_where(rest => rest.protected[0] == start) else return :missing
+  if @calls.last() is some(call) and now < call.at { return :out_of_order(call.at) }
+  if @rests[index].stretch().any(minute => minute <= now) { return :begun }
+  @rests.remove(index)
+  :allowed
+}
+
+fn Model.minute_of(self, start: Start) -> Int {
+  match start {
+    :minute(minute) => minute
+    :of_rest(pick) => if @rests.is_empty() {
+      0
+    } else {
+      @rests[Int(pick) % @rests.size].protected[0]
+    }
+  }
+}
+
 fn Model.place(edit self, at: Int) -> Answer {
   if not @is_in_order(at) { return :out_of_order(@first_in_order(at)) }
   was_in_rest = @protects(at)
@@ -159,6 +185,17 @@ test "a roster agrees with a list of protected minutes" (steps: List<Step>) {
         }
 
         expect answer == models[Int(name)].rest(start, minimum)
+      }
+      :withdraw(name, which, now) => {
+        start = models[Int(name)].minute_of(which)
+        answer = {
+          roster.withdraw_rest(name.name, start, now)
+          Answer.allowed
+        } catch refusal {
+          answer_of(refusal)
+        }
+
+        expect answer == models[Int(name)].withdraw(start, now)
       }
       :place(name, at) => {
         index = models[Int(name)].calls.size
