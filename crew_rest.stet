@@ -512,6 +512,10 @@ internal spec fn Roster.still_has(self, name: Str, rest: Rest) -> Bool {
   }
 }
 
+internal spec fn Roster.is_clear_at(self, name: Str, at: Minute) -> Bool {
+  @members.get(name) is some(member) and member.schedule.is_clear(at, at + 1)
+}
+
 spec fn Roster.differs_only_in(self, name: Str, before: Roster) -> Bool {
   every other: Text {
     other == name or identical(@members.get(other), before.members.get(other))

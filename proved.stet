@@ -32,6 +32,7 @@ pub fn call_during_rest(
   restarted = roster.rests(name).get(index) else return false
   reported = report.earliest_duty else return false
   duty = roster.earliest_duty(name) else return false
+  prove roster.is_clear_at(name, duty)
   report.was_in_rest
     and i128(restarted.end()) - at == rest.minimum
     and restarted.end() <= reported <= duty

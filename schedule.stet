@@ -59,6 +59,11 @@ internal fn Schedule.slot_for(self, rest: Rest) -> Slot {
   (low, high) = @near(rest.start, rest.end() - 1)
   var slot = Slot.before(high)
   for index in low..high {
+    invariant slot == :before(high) or (slot is :instead_of(found) and found < index)
+    invariant every done in 0..index {
+      (@entries[done].end() > rest.start) == (slot == :instead_of(done))
+    }
+
     if not @entries[index].overlaps(rest.start, rest.end()) { continue }
     if slot is :instead_of(_) { return :across_several }
     slot = :instead_of(index)
@@ -126,7 +131,7 @@ internal fn Schedule.restart(edit self, at: Minute) -> Bool? {
 
 // Brings `reach` up to date after the rests from `low` up to `high` have changed.
 fn extend_reach(edit reach: [Minute], entries: [Entry], low: Size, high: Size) {
-  proved require reach.size == entries.size and reach.is_sorted()
+  proved require low <= reach.size == entries.size and reach.is_sorted()
   proved require every index, entry in entries {
     low <= index < high or entry.rest.end() <= reach[index]
   }
@@ -136,6 +141,12 @@ fn extend_reach(edit reach: [Minute], entries: [Entry], low: Size, high: Size) {
 
   var end = Int.min_value()
   for index in low..entries.size {
+    invariant reach[..index].is_sorted() and reach[index..] == (old reach)[index..]
+    invariant every done in 0..index {
+      entries[done].rest.end() <= reach[done]
+        and reach[done] <= if done < low { (old reach)[done] } else { end }
+    }
+
     if index >= high and reach[index] >= end { break }
     end = max(end, max(reach[index], entries[index].rest.end()))
     reach[index] = end
@@ -186,6 +197,17 @@ internal fn Schedule.first_open(self, from: Minute) -> Minute {
   // that any rest has.
   var first: Minute? = none
   for index in @count_over(from)..@entries.size {
+    invariant every done in 0..index {
+      @entries[done].end() <= from
+        or (first is some(open) and open <= max(from, @entries[done].rest.start))
+    }
+
+    invariant if first is some(open) {
+      open >= from
+        and @protects(open)
+        and any entry in @entries { entry.first_start <= from and open < entry.end() }
+    }
+
     entry = @entries[index]
     if entry.first_start > (first else from) { break }
     if entry.rest.end() <= from { continue }
