@@ -516,6 +516,10 @@ internal spec fn Roster.is_clear_at(self, name: Str, at: Minute) -> Bool {
   @members.get(name) is some(member) and member.schedule.is_clear(at, at + 1)
 }
 
+internal spec fn Roster.has_call_since(self, name: Str, at: Minute) -> Bool {
+  @members.get(name) is some(member) and member.last_call >= at
+}
+
 spec fn Roster.differs_only_in(self, name: Str, before: Roster) -> Bool {
   every other: Text {
     other == name or identical(@members.get(other), before.members.get(other))

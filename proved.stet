@@ -129,6 +129,58 @@ pub fn minimum_is_kept(
   i128(duty) - at >= rest.minimum
 }
 
+// No duty is ever fitted over a minute that was part of a member's rest, unless the rest was
+// withdrawn before it began.
+pub fn no_duty_in_rest(
+  edit roster: Roster,
+  name: Str,
+  index: Size,
+  at: Minute,
+  since: [Step],
+  from: Minute,
+  length: Int,
+) -> Bool {
+  claim succeeds and result
+
+  rest = (roster.rests(name) catch _ { return true }).get(index) else return true
+  if not rest.protects(at) { return true }
+  for step in since {
+    invariant roster.still_has(name, rest)
+
+    if could_withdraw(step, name, rest) { return true }
+    take_step(edit roster, step) catch _ { continue }
+  }
+
+  start = roster.next_duty_time(name, from, length) catch _ { return true }
+  at < start or at >= start + length
+}
+
+// Once a member has been called in a rest, no later request takes that rest from them or ends it
+// sooner, whatever minute a withdrawal gives.
+pub fn begun_rest_stays(
+  edit roster: Roster,
+  name: Str,
+  index: Size,
+  at: Minute,
+  since: [Step],
+) -> Bool {
+  claim succeeds and result
+
+  rest = (roster.rests(name) catch _ { return true }).get(index) else return true
+  if not rest.protects(at) { return true }
+  call = roster.place_call(name, at) catch _ { return true }
+  _ = roster.settle(take call, :timed_out)
+  restarted = roster.rests(name).get(index) else return false
+  for step in since {
+    invariant roster.still_has(name, restarted) and roster.has_call_since(name, at)
+
+    take_step(edit roster, step) catch _ { continue }
+  }
+
+  duty = roster.next_duty_time(name, from: at, length: 1) catch _ { return true }
+  i128(duty) - at >= rest.minimum
+}
+
 pub data Ring { name: Text, at: Minute, outcome: Outcome }
 
 // Two calls that ring at once, to the same member or not, can be settled in either order, and the
