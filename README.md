@@ -9,7 +9,10 @@ import rostering/crew_rest { Roster }
 fn main() {
   var roster = Roster.new()
   roster.add_member("ada")
-  roster.start_rest("ada", start: 1000, minimum: 600)  // Ada may work from minute 1600.
+  roster.start_rest("ada", start: 1000, minimum: 600)    // Tonight's rest ends at minute 1600.
+  roster.start_rest("ada", start: 2400, minimum: 600)    // This is tomorrow's.
+  roster.start_rest("ada", start: 38_000, minimum: 600)  // This one was mistyped, so it goes.
+  roster.withdraw_rest("ada", start: 38_000, now: 900)
 
   call = roster.place_call("ada", at: 1200)
   // Ring her here, and then say how it went: :accepted, :declined or :timed_out.
@@ -20,6 +23,12 @@ fn main() {
   }
 
   Console.print("Call again at minute {roster.next_call_time("ada", from: 1300)}.")  // 1800
+
+  // Ten hours fit between her two rests, but eleven have to wait until after the second.
+  for length in [600, 660] {
+    start = roster.next_duty_time("ada", from: 1300, length)
+    Console.print("A duty of {length} minutes can start at minute {start}.")  // 1800, then 3000
+  }
 }
 ```
 
@@ -28,36 +37,49 @@ demo/main.stet is a longer example. Build it with `stet build demo/main.stet -o 
 ## Calls
 Times are whole minutes from any origin that you choose. Use a count that doesn't jump when the clocks change, such as minutes since 1970 in UTC. A rest of 600 minutes from minute 1000 protects minutes 1000 to 1599. The package reads no clock, places no real calls and keeps everything in memory.
 
+A member can have any number of rests. A rest's *stretch* runs from the start that it was first entered with to its present end, so it includes the minutes that the rest gave up by being restarted or put back.
+
 | Method of `Roster` | What it does |
 |-|-|
 | `add_member(name)` | Adds a member, who has no rest yet. |
-| `start_rest(name, start, minimum)` | Gives them a rest in place of their last one. It can't start or end earlier than that one, or be shorter if the two overlap. |
-| `place_call(name, at)` | Records a call, restarts the rest if the call is inside it, and returns a `PlacedCall`. Do this before you ring. |
-| `settle(take call, outcome)` | Ends the call, and reports whether it was in rest and the member's earliest duty time. |
-| `earliest_duty(name)` | Returns the rest's start plus its minimum, or none if they've never had a rest. |
-| `next_call_time(name, from)` | Returns the first minute, at or after `from`, when a call is allowed and won't disturb their rest. |
-| `rest(name)` | Returns their latest rest, with its `start`, `minimum`, `end()` and `protects(at)`. |
+| `start_rest(name, start, minimum)` | Adds a rest that overlaps no stretch. Touching isn't overlapping. A rest that overlaps one stretch replaces that rest, and can't be earlier or shorter than it. One that overlaps several is refused. |
+| `withdraw_rest(name, start, now)` | Removes the rest that has that present start, with its whole stretch, as if it had never been entered. It's refused if the stretch has begun by `now`, its first minute included. |
+| `place_call(name, at)` | Records a call, restarts each rest that it's inside, and returns a `PlacedCall`. A restarted rest may run into later ones, which don't move. Do this before you ring. |
+| `settle(take call, outcome)` | Ends the call, and reports whether it was in rest and an earliest duty time, as things now stand. After a call in rest, that's the first minute from the call's that's in no stretch. After any other call, it's `earliest_duty(name)`. |
+| `earliest_duty(name)` | Returns the end of their latest rest, however far ahead that is, or none if they have no rest. |
+| `next_duty_time(name, from, length)` | Returns the first start, at or after `from`, at which a duty of that length overlaps no stretch. It may end just as a rest starts, and `from` may be in the past. |
+| `next_call_time(name, from)` | Returns the first minute, from `from` and their last call on, that's in no stretch. |
+| `rests(name)` | Returns their rests in the order of their first starts. Each has its `start`, `minimum`, `end()` and `protects(at)`. |
+| `rest(name)` | Returns their latest rest, which is the one that ends last, or the later listed on a tie. |
 | `calls(name)` | Returns a copy of their call log, oldest first. |
 | `is_waiting_for(call)` | Says whether this roster has the call in its log, unsettled. |
 
 - The methods that take a name fail with a `Refusal`, such as `:unknown_member`, and then change nothing.
-- **Enter each member's calls and rests in time order.** One that's dated before their last call is refused with `:out_of_order(earliest)`. So is one that's dated inside a rest that has been replaced, so enter a member's next rest once their current one has ended. A refused call restarts nothing.
-- **Check times before you enter them.** Nothing can be taken back, so a call or a rest that's dated far ahead by mistake blocks that member's rests until then.
+- A rest restarts when the call is placed, and not when it's settled.
+- **Enter each member's calls in time order.** A call, a rest or a withdrawal that's dated before their last call is refused with `:out_of_order(earliest)`. So is a call or a rest that's dated in a stretch, at a minute that no rest protects any more. A refused call restarts nothing, so one that's entered late never counts.
+- **Check a call's time before you enter it.** A call can't be taken back, so one that's dated far ahead by mistake blocks that member's calls and rests until then.
+- **Give a withdrawal the real time.** `now` isn't recorded, and is only checked against their last call, so too early a minute can withdraw a rest that's under way.
+- **The package keeps no duties.** A duty that fitted may not fit after a call or a new rest, so ask again.
 - Many calls can be open at once, and can be settled in any order. While you hold one, catch any failure and settle the call before you pass the failure on.
 - A roster can be moved, lent or shared between tasks, but not copied.
-- Settle a call on the roster that placed it. `settle` can't fail, but it panics if the roster isn't waiting for such a call.
+- Settle a call on the roster that placed it. Rosters have no identity. `settle` can't fail, but it panics if the roster isn't waiting for such a call.
+- Millions of rests are fine if they're entered in time order, with gaps between them. Entering or withdrawing a rest takes time in proportion to those listed after it, and finding a free minute or a duty in proportion to the rests that it has to pass.
 
 ## What's proved
-These hold for every time and every minimum rest:
-- A call that's placed inside a member's latest rest sets the rest's start to the call's time and keeps its minimum. A call outside it, or to somebody else, leaves the rest as it was.
-- A new rest is refused only if the member is unknown, or the rest is empty, is out of order, starts or ends earlier than their last one, overlaps it with a shorter minimum, or would end past the largest Int.
-- A call is refused only if the member is unknown, it's out of order, or the restarted rest would end past the largest Int. A refused request changes nothing.
-- A refusal's reason is true, and the rest or the minute that it holds is the member's own.
-- The earliest duty time is exactly the rest's start plus its minimum, and it never moves earlier. No logged call lies strictly between that start and that time.
-- The next call time is outside the member's rest, and is the first such minute from `from` that's in order. A call that's placed then, with nothing changed in between, is never refused, and leaves the rest alone.
-- Once a minute has been in a member's rest, it's never given as their next call time, even after that rest has been restarted or replaced. A call at that minute is either refused, or is reported as inside rest and leaves them at least that rest's minimum before duty.
-- A member can be called, without disturbing their rest, at any minute from their last call on that has never been in a rest of theirs.
-- A placed call can still be settled after other calls, rests and members have been added. Its report says whether it was in rest when it was placed. Settling logs the given outcome and changes nothing else, and no logged call or outcome is ever lost or rewritten.
+These hold for every time, every minimum and any number of rests:
+- A call sets the start of each rest that it's inside to the call's time, and keeps each one's minimum. Every other rest, theirs or somebody else's, stays as it was.
+- A new rest is added if it overlaps no stretch, and otherwise replaces the one that it overlaps. The others stay as they were, and the list stays in the order of first starts.
+- A new rest is refused only if the member is unknown, or the rest is empty, is out of order, overlaps several stretches, is earlier or shorter than the rest that it would replace, or would end past the largest Int.
+- A call is refused only if the member is unknown, it's out of order, or a restarted rest would end past the largest Int.
+- A withdrawal removes just one rest, which has the given start and whose stretch hasn't begun by the given minute. It's refused only if the member is unknown, it's before their last call, or they have no such rest.
+- A refused request changes nothing. Its reason is true, and the rest or the minute that it holds is the member's own.
+- Nothing but a withdrawal removes a rest, and nothing makes one earlier or shorter. A rest that had begun by the member's last call can't be withdrawn, whatever minute is given.
+- The latest rest is the one that ends last, or the later listed on a tie. The earliest duty time is exactly its end, and only a withdrawal moves that earlier. No logged call lies strictly between any rest's start and its end.
+- A duty that's said to fit overlaps no stretch, and no earlier start from `from` would do. One is refused only if the member is unknown, it's empty, or it fits nowhere from `from` that ends by the largest Int.
+- The next call time is in no stretch, and is the first such minute from `from` and the last call on. A call that's placed then, with nothing changed in between, is never refused, and leaves every rest alone.
+- Once a minute has been in a rest that hasn't been withdrawn, it's never given as the next call time or as part of a duty, even after that rest has been restarted or replaced. A call at that minute is either refused, or is reported as inside rest and leaves them at least that rest's minimum before duty.
+- A member can be called, without disturbing a rest, at any minute from their last call on that has never been in a rest of theirs, or only in ones that have been withdrawn.
+- A placed call can still be settled after other calls, rests, withdrawals and members. Its report says whether it was in rest when it was placed, and gives the duty time that the table above describes. Settling logs the given outcome and changes nothing else, and no logged call or outcome is ever lost or rewritten.
 - Two calls that are open at once can be settled in either order, and each is logged with its own outcome.
 
 Each proof is about one roster, and takes the times that you give it on trust.
@@ -67,4 +89,4 @@ Each proof is about one roster, and takes the times that you give it on trust.
 
 **At run time,** `settle` checks that the roster is waiting for the call. That's proved to mean that its log has an unsettled call to the same member, at the same minute and the same place. Two rosters can both have one, and if you swap those calls, nothing notices: each roster logs the other's outcome, and each report describes the wrong roster.
 
-**Only tested** are a refusal's text, sharing a roster between tasks, the demo and the example above. If a request is wrong in several ways, the proof allows any of the true reasons. The tests also compare the package with a model that lists each protected minute.
+**Only tested** are a refusal's text, sharing a roster between tasks, speed, the demo and the example above. If a request is wrong in several ways, the proof allows any of the true reasons. The tests also compare the package with a model that lists each protected minute.

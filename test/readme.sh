@@ -17,4 +17,6 @@ stet build --dev -o example > log 2>&1 || { cat log; exit 1; }
 diff - printed <<'EXPECTED'
 Rest restarted. No duty before minute 1800.
 Call again at minute 1800.
+A duty of 600 minutes can start at minute 1800.
+A duty of 660 minutes can start at minute 3000.
 EXPECTED
