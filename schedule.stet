@@ -141,6 +141,7 @@ fn extend_reach(edit reach: [Minute], entries: [Entry], low: Size, high: Size) {
 
   var end = Int.min_value()
   for index in low..entries.size {
+    // The part that is done is in order, and the rest is untouched, so the loop can stop early.
     invariant reach[..index].is_sorted() and reach[index..] == (old reach)[index..]
     invariant every done in 0..index {
       entries[done].rest.end() <= reach[done]
