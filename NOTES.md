@@ -1,10 +1,11 @@
 # Notes
 
 ## Open questions
-1. **What does a report say if no duty fits after the call?** If a member's stretches run unbroken from a call in rest to the largest Int, a one-minute duty is refused as out of range, but settling can't be refused. The report then gives the largest Int, as it did before there were several rests. The alternative is none, which callers already read as "no rest, so any time will do".
+1. **Should a strike be able to undo a restart?** The ticket has a struck call count as never placed. If the call moved a rest, that would end the rest earlier and free minutes that it has protected, against rules 5, 6 and 9, which the ticket doesn't name. Striking the call and leaving the restart would break rule 11, since the minutes that the rest gave up would stay closed. So that strike is refused, unless the office has since put the rest back itself. The cost is that a mistyped call that lands in a planned rest takes more steps to put right, and one that moves two rests at once can't be struck at all. If a strike gave the real time, as a withdrawal does, it could undo the restart of a rest that hadn't begun, but rules 5 and 6 would need that exception.
+2. **Should a call that's still open be struck?** It would leave the log without ever having ended, against rule 1. So it's refused until it has been settled.
 
 ## Rules that must always hold
-A rest's *stretch* runs from the start that it was first entered with to its present end. Rules 5 to 7 treat a withdrawn rest as never entered.
+A rest's *stretch* runs from the start that it was first entered with to its present end. Rules 5 to 7 treat a withdrawn rest as never entered. A struck call is no longer a call of mine, but a strike is no exception to any rule.
 
 1. Every call that's placed ends as accepted, declined or timed out, and only once. None is left open because it was settled on a copy of its roster.
 2. A call restarts every rest of mine that it falls in, however many are planned and however the call ends, so I still get each one's full minimum from the time of the call. Entering another rest over one never lowers that minimum.
@@ -15,6 +16,8 @@ A rest's *stretch* runs from the start that it was first entered with to its pre
 7. I can be called at any minute from my last call on that has never been in a rest of mine.
 8. Neither a duty that's said to fit nor my next call time ever falls in a stretch of mine, and neither is later than it need be.
 9. Once a rest of mine has begun, nothing removes it or makes it end earlier.
+10. Striking my last call leaves my earlier calls, their outcomes and every other member as they were.
+11. Once a call is struck, nothing of mine is refused as out of order because of it.
 
 ## Other rules
 - Names are compared exactly, so "Ada" and "ada" are two members. Adding a name twice is refused.
@@ -29,4 +32,8 @@ A rest's *stretch* runs from the start that it was first entered with to its pre
 - A withdrawal is checked for a rest with that start, for its time order and then for whether the stretch has begun. Only a minute before the last call is out of order for it.
 - Rests that share a start have all been restarted by one call, so none of them can be withdrawn.
 - A duty or a rest is in range if it ends at or before the largest Int.
-- Members, their call logs and their past rests are never removed.
+- Only a member's last logged call can be struck. The one before it is then their last call, and rests that were entered or withdrawn since stay so.
+- A strike is checked for a last call at that minute, for whether it's settled and then for whether a rest is still later because of it.
+- A call that moved no rest can be struck even if it was in rest, as one in a rest's first minute is.
+- A call that moved a rest can be struck once that rest has been replaced by one that starts before its old end, since it would have been replaced just the same without the call.
+- Members and their past rests are never removed, and a call leaves the log only by being struck.
