@@ -42,6 +42,9 @@ pub type Refusal =
   | duty_out_of_range
   | no_such_rest
   | rest_has_begun
+  | no_such_call
+  | call_not_settled
+  | call_restarted_rest
 
 Refusal is Shown {
   fn text(self) -> Text {
@@ -60,6 +63,9 @@ Refusal is Shown {
       :duty_out_of_range => "the duty would end after the last minute that can be counted"
       :no_such_rest => "that member has no rest that starts at that minute"
       :rest_has_begun => "a rest can only be withdrawn before the start that it was first given"
+      :no_such_call => "that member has no calls, or their last one is at another minute"
+      :call_not_settled => "a call can only be struck once it has been settled"
+      :call_restarted_rest => "a call can't be struck while a rest is later because of it"
     }
   }
 }
@@ -70,6 +76,10 @@ type Member {
   last_call: Minute = Int.min_value(),
 }
   claim every call in @calls { call.at <= @last_call }
+  claim @last_call == (@calls.last()?.at else Int.min_value())
+  claim every index, call in @calls {
+    every earlier in 0..index { @calls[earlier].at <= call.at }
+  }
   // No call, settled or not, is in the middle of a rest that the member is counted as having.
   claim every entry in @schedule.entries {
     every call in @calls { call.at <= entry.rest.start or call.at >= entry.end() }
@@ -92,14 +102,23 @@ pub unique type Roster { members: Map<Text, Member> }
       @members.get(name) is some(after)
         and after.keeps_begun_rests_of(before, before.last_call)
         and after.keeps_free_minutes_of(before)
-        and after.keeps_calls_of(before)
+    }
+  }
+  claim every pub method except [strike_call] {
+    every name, before in old @members {
+      @members.get(name) is some(after) and after.keeps_calls_of(before)
     }
   }
   claim every pub method except [withdraw_rest] {
     every name, before in old @members {
       @members.get(name) is some(after)
         and after.keeps_rests_of(before)
-        and after.keeps_protection_of(before)
+        and after.keeps_stretches_of(before)
+    }
+  }
+  claim every pub method except [withdraw_rest, strike_call] {
+    every name, before in old @members {
+      @members.get(name) is some(after) and after.keeps_protection_of(before)
     }
   }
 
@@ -290,7 +309,41 @@ pub fn Roster.settle(edit self, take call: PlacedCall, outcome: Outcome) -> Repo
   Report { at, outcome, was_in_rest, earliest_duty }
 }
 
-// Returns every call that's been placed to the member, oldest first.
+// Takes the member's last call, which has to be at minute `at`, out of their log and returns it.
+// They're then as if it had never been placed. A strike never changes a rest, so it's refused where
+// that would take undoing a restart.
+pub fn Roster.strike_call(edit self, name: Str, at: Minute) -> Call fails Refusal {
+  claim succeeds == ((old @members).get(name) is some(member) and member.allows_strike(at))
+  claim if succeeds and (old @members).get(name) is some(before) {
+    result.at == at
+      and before.calls == @members[name].calls + [result]
+      and @members[name]
+        == Member { ..before, calls: @members[name].calls, last_call: @members[name].last_call }
+  }
+
+  // The reason that's given for a refusal is true.
+  claim if fails refusal {
+    if (old @members).get(name) is some(before) {
+      before.has_reason_to_refuse_strike(refusal, at)
+    } else {
+      refusal is :unknown_member
+    }
+  }
+
+  claim if fails { identical(self, old self) }
+  claim @differs_only_in(name, old self)
+
+  edit member = @members.get(name) else fail :unknown_member
+  call = member.calls.last() else fail :no_such_call
+  if call.at != at { fail :no_such_call }
+  if call.outcome is none { fail :call_not_settled }
+  if call.was_in_rest { fail :call_restarted_rest }
+  member.calls.truncate(member.calls.size - 1)
+  member.last_call = member.calls.last()?.at else Int.min_value()
+  call
+}
+
+// Returns every call that's been placed to the member and not struck, oldest first.
 pub fn Roster.calls(self, name: Str) -> List<Call> fails Refusal {
   claim if @members.has(name) { succeeds } else { fails :unknown_member }
   claim if succeeds { result == @members[name].calls }
@@ -399,6 +452,13 @@ spec fn Member.allows_withdrawal(self, start: Minute, now: Minute) -> Bool {
     and any entry in @schedule.entries { entry.rest.start == start and now < entry.first_start }
 }
 
+spec fn Member.allows_strike(self, at: Minute) -> Bool {
+  @calls.last() is some(call)
+    and call.at == at
+    and call.outcome is not none
+    and not call.was_in_rest
+}
+
 spec fn Member.has_reason_to_refuse_rest(
   self,
   reason: Refusal,
@@ -452,6 +512,16 @@ spec fn Member.has_reason_to_refuse_withdrawal(
   }
 }
 
+spec fn Member.has_reason_to_refuse_strike(self, reason: Refusal, at: Minute) -> Bool {
+  call = @calls.last() else return reason is :no_such_call
+  match reason {
+    :no_such_call => call.at != at
+    :call_not_settled => call.at == at and call.outcome is none
+    :call_restarted_rest => call.at == at and call.was_in_rest
+    else => false
+  }
+}
+
 spec fn Member.is_free_for_call(self, at: Minute) -> Bool {
   at >= @last_call and not @schedule.has_in_stretch(at)
 }
@@ -472,6 +542,13 @@ spec fn Member.keeps_rests_of(self, before: Member) -> Bool {
 spec fn Member.keeps_begun_rests_of(self, before: Member, now: Minute) -> Bool {
   every was in before.schedule.entries {
     if was.first_start <= now { @schedule.keeps(was) }
+  }
+}
+
+// A minute that was in a stretch still is.
+spec fn Member.keeps_stretches_of(self, before: Member) -> Bool {
+  every minute: Minute {
+    if before.schedule.has_in_stretch(minute) { @schedule.has_in_stretch(minute) }
   }
 }
 

@@ -32,6 +32,7 @@ test "a misspelled name isn't taken for a member who is free" {
   expect roster.rests(name) fails :unknown_member
   expect roster.earliest_duty(name) fails :unknown_member
   expect roster.call(name, at: 1200) fails :unknown_member
+  expect roster.strike_call(name, at: 1200) fails :unknown_member
   expect roster.calls(name) fails :unknown_member
   expect roster.next_call_time(name, from: 1200) fails :unknown_member
   expect roster.next_duty_time(name, from: 1200, length: 60) fails :unknown_member
@@ -84,6 +85,18 @@ test "a refused withdrawal changes nothing, and an accepted one leaves no trace"
   expect roster.members == sample_roster().members
 }
 
+test "a refused strike changes nothing, and an accepted one leaves no trace" {
+  var roster = sample_roster()
+  _ = roster.call("ada", at: 1200)
+  before = copy roster.members
+  expect roster.strike_call("ada", at: 1200) fails :call_restarted_rest
+  expect roster.strike_call(each("ada", "ben"), at: 1201) fails :no_such_call
+  (name, at) = each(("ada", 170_000), ("ben", 1200))
+  _ = roster.call(name, at)
+  _ = roster.strike_call(name, at)
+  expect roster.members == before
+}
+
 test "an empty rest, or one that ends too late to count, is refused" {
   var roster = sample_roster()
   expect roster.start_rest("ben", start: 0, minimum: each(0, -600)) fails :minimum_not_positive
@@ -116,6 +129,9 @@ test message_of {
   :duty_out_of_range      => "the duty would end after the last minute that can be counted"
   :no_such_rest           => "that member has no rest that starts at that minute"
   :rest_has_begun         => "a rest can only be withdrawn before the start that it was first given"
+  :no_such_call           => "that member has no calls, or their last one is at another minute"
+  :call_not_settled       => "a call can only be struck once it has been settled"
+  :call_restarted_rest    => "a call can't be struck while a rest is later because of it"
 }
 
 test "a shorter rest's message gives the end and the minimum of the rest that the member has" {
