@@ -70,15 +70,24 @@ Refusal is Shown {
   }
 }
 
+// A call that moved a rest, by its place in the log, and the minute when that rest would have
+// ended. If it moved several, that's the soonest of their ends.
+data Restart { call: Size, old_end: Minute }
+
 type Member {
   schedule: Schedule = Schedule.new(),
   calls: List<Call> = [],
   last_call: Minute = Int.min_value(),
+  restarts: List<Restart> = [],  // These calls can't be struck, since a rest is later for each.
 }
   claim every call in @calls { call.at <= @last_call }
   claim @last_call == (@calls.last()?.at else Int.min_value())
   claim every index, call in @calls {
     every earlier in 0..index { @calls[earlier].at <= call.at }
+  }
+  claim every index, restart in @restarts {
+    restart.call < @calls.size
+      and every earlier in 0..index { @restarts[earlier].call < restart.call }
   }
   // No call, settled or not, is in the middle of a rest that the member is counted as having.
   claim every entry in @schedule.entries {
@@ -150,8 +159,10 @@ pub fn Roster.start_rest(edit self, name: Str, start: Minute, minimum: Int) fail
   claim succeeds
     == ((old @members).get(name) is some(member) and member.allows_rest(start, minimum))
   claim if succeeds and (old @members).get(name) is some(before) {
-    @members[name] == Member { ..before, schedule: @members[name].schedule }
+    @members[name]
+        == Member { ..before, schedule: @members[name].schedule, restarts: @members[name].restarts }
       and @members[name].schedule.has_entered(before.schedule, start, minimum)
+      and @members[name].has_dropped_restarts(before, start)
   }
 
   // The reason that's given for a refusal is true.
@@ -182,6 +193,12 @@ pub fn Roster.start_rest(edit self, name: Str, start: Minute, minimum: Int) fail
       // A call in the overlap would restart the new minimum, while the old one is still owed.
       if minimum < replaced.minimum { fail :would_shorten_rest(replaced) }
       member.schedule.replace(index, rest)
+
+      // A rest that starts before a restarted one's old end would have replaced it without the call
+      // too, so that call has left no mark.
+      while member.restarts.last() is some(restart) and start < restart.old_end {
+        _ = member.restarts.pop()
+      }
     }
     :across_several => fail :overlaps_several_rests
   }
@@ -233,6 +250,7 @@ pub fn Roster.place_call(edit self, name: Str, at: Minute) -> PlacedCall fails R
         == before.calls + [Call { at, was_in_rest: before.is_resting(at), outcome: none }]
       and @members[name].last_call == at
       and result.index == before.calls.size
+      and @members[name].has_noted_restart(before, at)
   }
 
   claim if succeeds {
@@ -254,10 +272,12 @@ pub fn Roster.place_call(edit self, name: Str, at: Minute) -> PlacedCall fails R
   edit member = @members.get(name) else fail :unknown_member
   earliest = member.first_in_order(at)
   if at < earliest { fail :out_of_order(earliest) }
-  was_in_rest = member.schedule.restart(at) else fail :time_out_of_range
+  effect = member.schedule.restart(at) else fail :time_out_of_range
+  index = member.calls.size
+  if effect.old_end is some(old_end) { member.restarts.push(Restart { call: index, old_end }) }
   member.last_call = at
-  member.calls.push(Call { at, was_in_rest, outcome: none })
-  PlacedCall { member: name, at, index: member.calls.size - 1 }
+  member.calls.push(Call { at, was_in_rest: effect.was_in_rest, outcome: none })
+  PlacedCall { member: name, at, index }
 }
 
 // Says whether the call is an unsettled one of this roster's.
@@ -337,8 +357,9 @@ pub fn Roster.strike_call(edit self, name: Str, at: Minute) -> Call fails Refusa
   call = member.calls.last() else fail :no_such_call
   if call.at != at { fail :no_such_call }
   if call.outcome is none { fail :call_not_settled }
-  if call.was_in_rest { fail :call_restarted_rest }
-  member.calls.truncate(member.calls.size - 1)
+  index = member.calls.size - 1
+  if member.restarts.last()?.call == index { fail :call_restarted_rest }
+  member.calls.truncate(index)
   member.last_call = member.calls.last()?.at else Int.min_value()
   call
 }
@@ -452,11 +473,16 @@ spec fn Member.allows_withdrawal(self, start: Minute, now: Minute) -> Bool {
     and any entry in @schedule.entries { entry.rest.start == start and now < entry.first_start }
 }
 
+// A rest is later than it would have been without the last call.
+spec fn Member.has_restart_by_last_call(self) -> Bool {
+  any restart in @restarts { restart.call == @calls.size - 1 }
+}
+
 spec fn Member.allows_strike(self, at: Minute) -> Bool {
   @calls.last() is some(call)
     and call.at == at
     and call.outcome is not none
-    and not call.was_in_rest
+    and not @has_restart_by_last_call()
 }
 
 spec fn Member.has_reason_to_refuse_rest(
@@ -517,7 +543,7 @@ spec fn Member.has_reason_to_refuse_strike(self, reason: Refusal, at: Minute) ->
   match reason {
     :no_such_call => call.at != at
     :call_not_settled => call.at == at and call.outcome is none
-    :call_restarted_rest => call.at == at and call.was_in_rest
+    :call_restarted_rest => call.at == at and @has_restart_by_last_call()
     else => false
   }
 }
@@ -531,6 +557,24 @@ spec fn Member.has_open(self, call: PlacedCall) -> Bool {
   any index, logged in @calls {
     (index, logged.at, logged.outcome) == (call.index, call.at, none)
   }
+}
+
+// The call that was just placed is listed as a restart if it moved a rest, and otherwise isn't.
+spec fn Member.has_noted_restart(self, before: Member, at: Minute) -> Bool {
+  if before.schedule.is_first_end_moved(none, at) { return @restarts == before.restarts }
+  @restarts.last() is some(restart)
+    and @restarts == before.restarts + [restart]
+    and restart.call == before.calls.size
+    and before.schedule.is_first_end_moved(restart.old_end, at)
+}
+
+// Only the latest restarts have gone, whose old ends are after the start of a new rest.
+spec fn Member.has_dropped_restarts(self, before: Member, start: Minute) -> Bool {
+  @restarts.size <= before.restarts.size
+    and @restarts == before.restarts[..@restarts.size]
+    and every index in @restarts.size..before.restarts.size {
+      start < before.restarts[index].old_end
+    }
 }
 
 // No rest has gone, moved earlier or become shorter, so the earliest duty time is no earlier.

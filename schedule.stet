@@ -103,21 +103,30 @@ internal fn Schedule.remove(edit self, index: Size) {
   @reach.remove(index)
 }
 
-// Restarts every rest that protects the minute, and says whether any did. If one would then end
-// later than an Int can say, it returns none and changes nothing.
-internal fn Schedule.restart(edit self, at: Minute) -> Bool? {
+// What a call did. `old_end` is the soonest that any rest that it moved was going to end. A call in
+// a rest's first minute is in rest, but doesn't move it.
+internal data Effect { was_in_rest: Bool, old_end: Minute? }
+
+// Restarts every rest that protects the minute. If one would then end later than an Int can say, it
+// returns none and changes nothing.
+internal fn Schedule.restart(edit self, at: Minute) -> Effect? {
   claim (result is none) == (old self).restarts_out_of_range(at)
-  claim if result is some(was_in_rest) {
-    was_in_rest == (old self).protects(at) and @is_restart_of(old self, at)
+  claim if result is some(effect) {
+    effect.was_in_rest == (old self).protects(at)
+      and (old self).is_first_end_moved(effect.old_end, at)
+      and @is_restart_of(old self, at)
   } else {
     identical(self, old self)
   }
 
   (low, high) = @near(at, at)
-  var was_in_rest = false
+  var was_in_rest = false, old_end: Minute? = none
   for index in low..high {
-    if @entries[index].rest.after_call(at) is none { return none }
-    if @entries[index].rest.protects(at) { was_in_rest = true }
+    rest = @entries[index].rest
+    if not rest.protects(at) { continue }
+    if rest.after_call(at) is none { return none }
+    was_in_rest = true
+    if rest.start < at { old_end = min(old_end else rest.end(), rest.end()) }
   }
 
   for index in low..high {
@@ -126,7 +135,7 @@ internal fn Schedule.restart(edit self, at: Minute) -> Bool? {
   }
 
   extend_reach(edit @reach, @entries, low, high)
-  was_in_rest
+  Effect { was_in_rest, old_end }
 }
 
 // Brings `reach` up to date after the rests from `low` up to `high` have changed.
@@ -246,6 +255,8 @@ internal spec fn Entry.shares_time_with(self, start: Int, end: Int) -> Bool {
 
 internal spec fn Entry.protects(self, at: Int) -> Bool { @rest.start <= at < @end() }
 
+internal spec fn Entry.is_moved_by(self, at: Int) -> Bool { @rest.start < at < @end() }
+
 internal spec fn Schedule.protects(self, at: Int) -> Bool {
   any entry in @entries { entry.protects(at) }
 }
@@ -281,6 +292,16 @@ internal spec fn Schedule.is_restart_of(self, before: Schedule, at: Int) -> Bool
       and @entries[index].rest.minimum == was.rest.minimum
       and @entries[index].rest.start == if was.protects(at) { at } else { was.rest.start }
   }
+}
+
+// The minute is the first end among the rests that a call would move, or none if it would move
+// none.
+internal spec fn Schedule.is_first_end_moved(self, minute: Minute?, at: Int) -> Bool {
+  end = minute else return every entry in @entries { not entry.is_moved_by(at) }
+  (any entry in @entries { entry.is_moved_by(at) and entry.end() == end })
+    and every entry in @entries {
+      if entry.is_moved_by(at) { end <= entry.end() }
+    }
 }
 
 internal spec fn Schedule.has_room_before(self, index: Int, rest: Rest) -> Bool {

@@ -55,8 +55,10 @@ test "a search skips the rests that are over, and those that are still to come" 
 
 test "a restart moves each rest that protects the minute, and no other" {
   var schedule = schedule_of([(0, 10), (1000, 600), (1700, 480), (3000, 600)])
-  expect schedule.restart(999) == false
-  expect schedule.restart(1500) == true and schedule.restart(1750) == true
+  expect schedule.restart(999) == Effect { was_in_rest: false, old_end: none }
+  expect schedule.restart(1500) == Effect { was_in_rest: true, old_end: 1600 }
+  expect schedule.restart(1750) == Effect { was_in_rest: true, old_end: 2100 }
+  expect schedule.restart(1750) == Effect { was_in_rest: true, old_end: none }
   expect schedule.entries.map(entry => entry.rest)
     == [rest_of(0, 10), rest_of(1750, 600), rest_of(1750, 480), rest_of(3000, 600)]
   expect schedule.reach == [10, 2350, 2350, 3600]

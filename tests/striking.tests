@@ -122,3 +122,74 @@ test "a strike can't take back the rest that a call has earned" {
   expect roster.strike_call("ada", at) fails :call_restarted_rest
   expect listed(roster) == [(at, 600)] and roster.calls("ada").size == 1
 }
+
+test "a call in a rest's first minute moved nothing, so it can be struck" {
+  var roster = roster_with([(1000, 600), (1030, 600)])
+  _ = call(edit roster, at: 1030)
+  expect roster.strike_call("ada", at: 1030).was_in_rest
+  expect listed(roster) == [(1030, 600)]
+  expect roster.next_call_time("ada", from: 0) == 0
+}
+
+test "of two calls at one minute in a rest, only the second can be struck" {
+  var roster = roster_with([(1000, 600)])
+  for _ in 0..2 { _ = call(edit roster, at: 1200) }
+  _ = roster.strike_call("ada", at: 1200)
+  expect roster.strike_call("ada", at: 1200) fails :call_restarted_rest
+  expect listed(roster) == [(1200, 600)]
+}
+
+test "a restart can be struck once the office has put that rest back from inside its old minutes" {
+  var roster = roster_with([(1000, 600)])
+  _ = call(edit roster, at: 1200)
+  start = each(1200, 1599)
+  roster.start_rest("ada", start, 600)
+  if each(false, true) { roster.start_rest("ada", start + 599, 600) }
+  rests = listed(roster)
+  _ = roster.strike_call("ada", at: 1200)
+  expect listed(roster) == rests
+  expect roster.next_call_time("ada", from: 999) == 999
+}
+
+test "a restart can't be struck if a later rest only replaced it because of the call" {
+  var roster = roster_with([(1000, 600)])
+  _ = call(edit roster, at: 1200)
+  roster.start_rest("ada", start: each(1600, 1799, 1800), minimum: 600)
+  expect roster.strike_call("ada", at: 1200) fails :call_restarted_rest
+}
+
+test "a rest that's put back frees each restart whose old minutes it starts in" {
+  var roster = roster_with([(1000, 600)])
+  for at in [1200, 1500] { _ = call(edit roster, at) }
+  start = each(1599, 1600)
+  roster.start_rest("ada", start, 600)
+  _ = roster.strike_call("ada", at: 1500)
+  if start == 1599 {
+    _ = roster.strike_call("ada", at: 1200)
+  } else {
+    expect roster.strike_call("ada", at: 1200) fails :call_restarted_rest
+  }
+}
+
+test "a call that moved two rests can't be struck, though the longer has been put back" {
+  var roster = roster_with([(1000, 600), (1700, 100)])
+  for at in [1500, 1750] { _ = call(edit roster, at) }
+  roster.start_rest("ada", 1850, 600)
+  expect roster.strike_call("ada", at: 1750) fails :call_restarted_rest
+}
+
+// README.md gives these steps.
+test "a mistyped call that lands in a planned rest can be put right" {
+  var roster = roster_with([(1000, 600), (169_900, 600), (170_550, 60)])
+  _ = call(edit roster, at: 170_000)
+  expect roster.strike_call("ada", at: 170_000) fails :call_restarted_rest
+  expect roster.start_rest("ada", 170_000, 600) fails :overlaps_several_rests
+  roster.withdraw_rest("ada", start: 170_550, now: 170_000)
+  roster.start_rest("ada", 170_000, 600)
+  _ = roster.strike_call("ada", at: 170_000)
+  roster.withdraw_rest("ada", start: 170_000, now: 1700)
+  roster.start_rest("ada", 169_900, 600)
+  roster.start_rest("ada", 170_550, 60)
+  expect listed(roster) == [(1000, 600), (169_900, 600), (170_550, 60)]
+  expect not call(edit roster, at: 1700).was_in_rest
+}
