@@ -2,7 +2,7 @@
 import crew_rest { Call, Outcome, Report, Roster }
 import tasks
 
-shared port Office = Roster { place_call, settle, calls, earliest_duty, withdraw_rest }
+shared port Office = Roster { place_call, settle, calls, earliest_duty, withdraw_rest, strike_call }
 
 fn minute_now(opened: MonotonicTime) -> Int { (Clock.monotonic() - opened).seconds() / 60 }
 
@@ -96,6 +96,34 @@ test "when a withdrawal races a call, either the rest goes first or the call kee
       }
 
       expect Office.earliest_duty("ada") == duty
+    })
+  }
+}
+
+// Tries once a minute to strike Ada's call at minute 170000, until it has been placed and settled.
+fn strike() -> Call {
+  loop {
+    _ = tasks.sleep(1m)
+    return Office.strike_call("ada", at: 170_000) catch refusal {
+      expect refusal is :no_such_call | :call_not_settled
+      continue
+    }
+  }
+}
+
+test "when a strike races two dispatchers, it takes just the mistyped call, once that has ended" {
+  var roster = Roster.new()
+  roster.add_member("ada")
+
+  with Office = take roster {
+    simulate(() => {
+      (struck, mistyped, real) =
+        tasks.all(() => strike(), () => dispatch_at(170_000), () => dispatch_at(1700))
+      expect mistyped is not none
+      expect struck == Call { at: 170_000, was_in_rest: false, outcome: :accepted }
+      expect Office.calls("ada").map(call => (call.at, call.outcome))
+        == if real is none { [] } else { [(1700, :accepted)] }
+      expect dispatch_at(1700) is not none
     })
   }
 }

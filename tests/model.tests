@@ -14,6 +14,7 @@ type Step =
   | settle(u8, Outcome)
   | duty(Name, Time, Length)
   | withdraw(Name, Start, Time)
+  | strike(Name, Time?)  // With no minute, it gives the last call's.
 
 // A Refusal can hold a Rest, which only the package can make, so the model has its own answers.
 type Answer =
@@ -25,6 +26,10 @@ type Answer =
   | several
   | missing
   | begun
+  | no_call
+  | open
+  | restarted
+  | struck(Call)
 
 fn answer_of(refusal: Refusal) -> Answer {
   match refusal {
@@ -35,13 +40,17 @@ fn answer_of(refusal: Refusal) -> Answer {
     :overlaps_several_rests => :several
     :no_such_rest => :missing
     :rest_has_begun => :begun
+    :no_such_call => :no_call
+    :call_not_settled => :open
+    :call_restarted_rest => :restarted
     else => panic("no step should be refused with: {refusal}")
   }
 }
 
 // A rest has the minutes that it protects now, and those that it has given up.
 type Planned { protected: List<Int>, given_up: List<Int> = [] }
-type Model { rests: List<Planned> = [], calls: List<Call> = [] }
+type Request = rest(Int, Int) | withdraw(Int, Int) | place(Int)
+type Model { rests: List<Planned> = [], calls: List<Call> = [], accepted: List<Request> = [] }
 
 fn minutes_from(start: Int, count: Int) -> List<Int> { List.filled_by(count, n => start + n) }
 
@@ -108,6 +117,7 @@ fn Model.rest(edit self, start: Int, minimum: Int) -> Answer {
     @rests.sort_by(rest => rest.stretch()[0])
   }
 
+  @accepted.push(:rest(start, minimum))
   :allowed
 }
 
@@ -116,6 +126,7 @@ fn Model.withdraw(edit self, start: Int, now: Int) -> Answer {
   if @calls.last() is some(call) and now < call.at { return :out_of_order(call.at) }
   if @rests[index].stretch().any(minute => minute <= now) { return :begun }
   @rests.remove(index)
+  @accepted.push(:withdraw(start, now))
   :allowed
 }
 
@@ -138,7 +149,35 @@ fn Model.place(edit self, at: Int) -> Answer {
   }
 
   @calls.push(Call { at, was_in_rest, outcome: none })
+  @accepted.push(:place(at))
   :allowed
+}
+
+// Starts again, and makes every accepted request but the call. That's refused if a rest would lose
+// any of its minutes.
+fn Model.strike(edit self, at: Int) -> Answer {
+  call = @calls.last() else return :no_call
+  if call.at != at { return :no_call }
+  if call.outcome is none { return :open }
+
+  struck = @accepted.find_last_where(request => request is :place(_))
+  var again = Model {}
+  for index, request in @accepted {
+    if index == struck { continue }
+    _ = match request {
+      :rest(start, minimum) => again.rest(start, minimum)
+      :withdraw(start, now) => again.withdraw(start, now)
+      :place(minute) => again.place(minute)
+    }
+  }
+
+  for rest in @rests {
+    if not again.rests.any(kept => kept.stretch().starts_with(rest.stretch())) { return :restarted }
+  }
+
+  for index, edit kept in again.calls { kept.outcome = @calls[index].outcome }
+  self = again
+  :struck(call)
 }
 
 type Ringing { call: PlacedCall, name: Name, index: Size }
@@ -169,7 +208,7 @@ fn agrees(roster: Roster, name: Str, model: Model) -> Bool {
       .all(from => roster.next_call_time(name, from) == model.next_call_time(from))
 }
 
-test "a roster agrees with a list of protected minutes" (steps: List<Step>) {
+fn compare(steps: [Step]) {
   var roster = Roster.new(), models = [Model {}, Model {}]
   for name in Name.all { roster.add_member(name.name) }
 
@@ -208,6 +247,14 @@ test "a roster agrees with a list of protected minutes" (steps: List<Step>) {
         ringing.push(Ringing { call, name, index })
         expect expected == :allowed
       }
+      :strike(name, minute) => {
+        at = minute else models[Int(name)].calls.last()?.at else 0
+        answer = Answer.struck(roster.strike_call(name.name, at)) catch refusal {
+          answer_of(refusal)
+        }
+
+        expect answer == models[Int(name)].strike(at)
+      }
       :settle(pick, outcome) => if not ringing.is_empty() {
         settle(edit roster, edit models, ringing.remove(Int(pick) % ringing.size), outcome)
       }
@@ -227,4 +274,33 @@ test "a roster agrees with a list of protected minutes" (steps: List<Step>) {
 
   for left in take ringing { settle(edit roster, edit models, take left, :timed_out) }
   expect Name.all.all(name => agrees(roster, name.name, models[Int(name)]))
+}
+
+test "a roster agrees with a list of protected minutes" (steps: List<Step>) { compare(steps) }
+
+// Random steps would seldom restart a rest, replace it and then strike the call. So here one member
+// has two rests, time only creeps forward, and each call is settled at once.
+type Wait = Int where 0 <= it <= 3
+type Move = call(Wait) | rest(Wait, Length) | withdraw(u8) | strike
+
+test "a strike agrees with making every other request again" (moves: List<Move>) {
+  var steps: List<Step> = [:rest(:ada, -5, 4), :rest(:ada, 1, 2)], times: List<Time> = []
+  for move in moves {
+    now = times.last() else -5
+    match move {
+      :call(wait) => {
+        at = Time.of(now + wait) else break
+        steps += [:place(:ada, at), :settle(0, :declined)]
+        times.push(at)
+      }
+      :rest(wait, minimum) => steps.push(:rest(:ada, Time.of(now + wait) else break, minimum))
+      :withdraw(pick) => steps.push(:withdraw(:ada, :of_rest(pick), now))
+      :strike => {
+        steps.push(:strike(:ada, none))
+        _ = times.pop()
+      }
+    }
+  }
+
+  compare(steps)
 }
