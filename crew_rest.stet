@@ -85,9 +85,9 @@ type Member {
   claim every index, call in @calls {
     every earlier in 0..index { @calls[earlier].at <= call.at }
   }
+  claim every restart in @restarts { restart.call < @calls.size }
   claim every index, restart in @restarts {
-    restart.call < @calls.size
-      and every earlier in 0..index { @restarts[earlier].call < restart.call }
+    every later in index + 1..@restarts.size { restart.call < @restarts[later].call }
   }
   // No call, settled or not, is in the middle of a rest that the member is counted as having.
   claim every entry in @schedule.entries {
@@ -250,7 +250,10 @@ pub fn Roster.place_call(edit self, name: Str, at: Minute) -> PlacedCall fails R
         == before.calls + [Call { at, was_in_rest: before.is_resting(at), outcome: none }]
       and @members[name].last_call == at
       and result.index == before.calls.size
-      and @members[name].has_noted_restart(before, at)
+  }
+
+  claim if succeeds and (old @members).get(name) is some(before) {
+    @members[name].has_noted_restart(before, at)
   }
 
   claim if succeeds {
@@ -274,9 +277,9 @@ pub fn Roster.place_call(edit self, name: Str, at: Minute) -> PlacedCall fails R
   if at < earliest { fail :out_of_order(earliest) }
   effect = member.schedule.restart(at) else fail :time_out_of_range
   index = member.calls.size
-  if effect.old_end is some(old_end) { member.restarts.push(Restart { call: index, old_end }) }
   member.last_call = at
   member.calls.push(Call { at, was_in_rest: effect.was_in_rest, outcome: none })
+  if effect.old_end is some(old_end) { member.restarts.push(Restart { call: index, old_end }) }
   PlacedCall { member: name, at, index }
 }
 
