@@ -640,8 +640,33 @@ internal spec fn Roster.is_clear_at(self, name: Str, at: Minute) -> Bool {
   @members.get(name) is some(member) and member.schedule.is_clear(at, at + 1)
 }
 
+internal spec fn Roster.call_count(self, name: Str) -> Int { @members.get(name)?.calls.size else 0 }
+
+internal spec fn Roster.has_logged(self, name: Str, index: Int, at: Minute) -> Bool {
+  @members.get(name) is some(member)
+    and 0 <= index < member.calls.size
+    and member.calls[index].at == at
+}
+
 internal spec fn Roster.has_call_since(self, name: Str, at: Minute) -> Bool {
   @members.get(name) is some(member) and member.last_call >= at
+}
+
+internal spec fn Roster.would_move_rest(self, name: Str, at: Minute) -> Bool {
+  @members.get(name) is some(member) and not member.schedule.is_first_end_moved(none, at)
+}
+
+internal spec fn Roster.can_strike(self, name: Str, at: Minute) -> Bool {
+  @members.get(name) is some(member) and member.allows_strike(at)
+}
+
+internal spec fn Roster.has_same_record(self, name: Str, other: Roster) -> Bool {
+  @members.get(name) is some(member)
+    and other.members.get(name) is some(same)
+    and member.schedule.entries == same.schedule.entries
+    and member.calls == same.calls
+    and member.last_call == same.last_call
+    and member.restarts == same.restarts
 }
 
 spec fn Roster.differs_only_in(self, name: Str, before: Roster) -> Bool {

@@ -3,7 +3,7 @@
 // This makes each function prove that `settle` is only given a call that the roster is waiting for.
 must only panic explicitly
 
-import ./crew_rest { Minute, Outcome, Rest, Roster }
+import ./crew_rest { Call, Minute, Outcome, Rest, Roster }
 
 // A dispatcher who waits for the time that was given is never refused, and disturbs nobody.
 pub fn call_when_told(edit roster: Roster, name: Str, from: Minute, outcome: Outcome) -> Bool {
@@ -43,6 +43,7 @@ pub type Step =
   | start_rest(Text, Minute, Int)
   | withdraw_rest(Text, Minute, Minute)
   | call(Text, Minute, Outcome)
+  | strike_call(Text, Minute)
 
 fn take_step(edit roster: Roster, step: Step) {
   match step {
@@ -53,6 +54,7 @@ fn take_step(edit roster: Roster, step: Step) {
       call = roster.place_call(name, at)
       _ = roster.settle(take call, outcome)
     }
+    :strike_call(name, at) => _ = roster.strike_call(name, at)
   }
 }
 
@@ -156,7 +158,7 @@ pub fn no_duty_in_rest(
 }
 
 // Once a member has been called in a rest, no later request takes that rest from them or ends it
-// sooner, whatever minute a withdrawal gives.
+// sooner, whatever minute a withdrawal gives, for as long as that call is in their log.
 pub fn begun_rest_stays(
   edit roster: Roster,
   name: Str,
@@ -168,17 +170,39 @@ pub fn begun_rest_stays(
 
   rest = (roster.rests(name) catch _ { return true }).get(index) else return true
   if not rest.protects(at) { return true }
+  spec place = roster.call_count(name)
   call = roster.place_call(name, at) catch _ { return true }
   _ = roster.settle(take call, :timed_out)
   restarted = roster.rests(name).get(index) else return false
   for step in since {
-    invariant roster.still_has(name, restarted) and roster.has_call_since(name, at)
+    invariant roster.still_has(name, restarted) and roster.has_logged(name, place, at)
 
+    if step is :strike_call(member, minute) and member == name and minute == at { return true }
+    prove roster.has_call_since(name, at)
     take_step(edit roster, step) catch _ { continue }
+    prove roster.has_logged(name, place, at) by { cases step }
+    prove roster.still_has(name, restarted) by { cases step }
   }
 
   duty = roster.next_duty_time(name, from: at, length: 1) catch _ { return true }
   i128(duty) - at >= rest.minimum
+}
+
+// A call that has just been settled can be struck unless it was after the first minute of a rest.
+// The member's whole record is then what it was before, so nothing is refused because of the call.
+pub fn strike_at_once(edit roster: Roster, name: Str, at: Minute, outcome: Outcome) -> Bool {
+  claim succeeds and result
+
+  spec before = roster
+  rests = roster.rests(name) catch _ { return true }
+  moves_rest = rests.any(rest => rest.start < at < rest.end())
+  prove roster.would_move_rest(name, at) == moves_rest
+  call = roster.place_call(name, at) catch _ { return true }
+  report = roster.settle(take call, outcome)
+  prove roster.can_strike(name, at) == not moves_rest
+  struck = roster.strike_call(name, at) catch _ { return moves_rest }
+  prove roster.has_same_record(name, before)
+  not moves_rest and struck == Call { at, was_in_rest: report.was_in_rest, outcome }
 }
 
 pub data Ring { name: Text, at: Minute, outcome: Outcome }
