@@ -660,13 +660,36 @@ internal spec fn Roster.can_strike(self, name: Str, at: Minute) -> Bool {
   @members.get(name) is some(member) and member.allows_strike(at)
 }
 
+// The member has the same history in both, and the same calls of theirs can't be struck.
 internal spec fn Roster.has_same_record(self, name: Str, other: Roster) -> Bool {
+  @has_same_history(name, other)
+    and @members.get(name)?.restarts == other.members.get(name)?.restarts
+}
+
+// The member has the same rests, stretches and calls in both, so the same minutes are in order.
+internal spec fn Roster.has_same_history(self, name: Str, other: Roster) -> Bool {
   @members.get(name) is some(member)
     and other.members.get(name) is some(same)
     and member.schedule.entries == same.schedule.entries
     and member.calls == same.calls
     and member.last_call == same.last_call
-    and member.restarts == same.restarts
+}
+
+// The member has one more call here than in the other roster, at the given minute. Their rests only
+// differ while that call is listed as a restart.
+internal spec fn Roster.is_one_call_ahead(self, name: Str, other: Roster, at: Minute) -> Bool {
+  @members.get(name) is some(member)
+    and other.members.get(name) is some(twin)
+    and member.calls.size == twin.calls.size + 1
+    and member.calls[..twin.calls.size] == twin.calls
+    and twin.last_call <= at == member.last_call
+    and if member.restarts.last() is some(restart) and restart.call == twin.calls.size {
+      at < restart.old_end
+        and (member.schedule.is_moved_from(twin.schedule, at, restart.old_end)
+          or member.schedule.is_past_undoing(at, restart.old_end))
+    } else {
+      member.schedule.entries == twin.schedule.entries
+    }
 }
 
 spec fn Roster.differs_only_in(self, name: Str, before: Roster) -> Bool {

@@ -205,6 +205,78 @@ pub fn strike_at_once(edit roster: Roster, name: Str, at: Minute, outcome: Outco
   not moves_rest and struck == Call { at, was_in_rest: report.was_in_rest, outcome }
 }
 
+pub type Plan = start_rest(Minute, Int) | withdraw_rest(Minute, Minute)
+
+// One roster gets a call and its twin doesn't, and then the twin gets each rest and withdrawal that
+// the first accepts. If the call can be struck after that, the member is the same in both.
+pub fn as_if_never_placed(
+  edit roster: Roster,
+  edit twin: Roster,
+  name: Str,
+  at: Minute,
+  outcome: Outcome,
+  since: [Plan],
+) -> ProofOnly<Bool> {
+  proved require roster.has_same_history(name, twin)
+
+  claim result
+
+  call_in_one(edit roster, twin, name, at, outcome) catch _ { return proof_only(true) }
+  for plan in since {
+    invariant roster.is_one_call_ahead(name, twin, at)
+
+    match plan {
+      :start_rest(start, minimum) => enter_in_both(edit roster, edit twin, name, at, start, minimum)
+      :withdraw_rest(start, now) => withdraw_in_both(edit roster, edit twin, name, at, start, now)
+    }
+  }
+
+  _ = roster.strike_call(name, at) catch _ { return proof_only(true) }
+  proof_only(roster.has_same_history(name, twin))
+}
+
+fn call_in_one(edit roster: Roster, twin: Roster, name: Str, at: Minute, outcome: Outcome) {
+  proved require roster.has_same_history(name, twin)
+
+  claim if succeeds { roster.is_one_call_ahead(name, twin, at) }
+
+  call = roster.place_call(name, at)
+  prove roster.is_one_call_ahead(name, twin, at)
+  _ = roster.settle(take call, outcome)
+}
+
+fn enter_in_both(
+  edit roster: Roster,
+  edit twin: Roster,
+  name: Str,
+  at: Minute,
+  start: Minute,
+  minimum: Int,
+) {
+  proved require roster.is_one_call_ahead(name, twin, at)
+
+  claim roster.is_one_call_ahead(name, twin, at)
+
+  roster.start_rest(name, start, minimum) catch _ { return }
+  twin.start_rest(name, start, minimum) catch _ { return }
+}
+
+fn withdraw_in_both(
+  edit roster: Roster,
+  edit twin: Roster,
+  name: Str,
+  at: Minute,
+  start: Minute,
+  now: Minute,
+) {
+  proved require roster.is_one_call_ahead(name, twin, at)
+
+  claim roster.is_one_call_ahead(name, twin, at)
+
+  roster.withdraw_rest(name, start, now) catch _ { return }
+  twin.withdraw_rest(name, start, now) catch _ { return }
+}
+
 pub data Ring { name: Text, at: Minute, outcome: Outcome }
 
 // Two calls that ring at once, to the same member or not, can be settled in either order, and the

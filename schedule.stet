@@ -372,3 +372,20 @@ internal spec fn Schedule.is_latest(self, latest: Rest?) -> Bool {
     }
   }
 }
+
+// The two differ only in rests that a call at `at` has moved, none of which ends before `old_end`
+// in the twin. So a new rest that starts between those minutes overlaps each of them, in both.
+internal spec fn Schedule.is_moved_from(self, twin: Schedule, at: Int, old_end: Int) -> Bool {
+  @entries.size == twin.entries.size and every index, was in twin.entries {
+    @entries[index] == was
+      or (@entries[index].first_start == was.first_start
+        and @entries[index].rest.minimum == was.rest.minimum
+        and was.rest.start < at == @entries[index].rest.start
+        and old_end <= was.end())
+  }
+}
+
+// A stretch has given up every minute from `at` to `old_end`, so no new rest can start in those.
+internal spec fn Schedule.is_past_undoing(self, at: Int, old_end: Int) -> Bool {
+  any entry in @entries { entry.first_start < at and old_end <= entry.rest.start }
+}
