@@ -14,6 +14,12 @@ fn main() {
   roster.start_rest("ada", start: 38_000, minimum: 600)  // This one was mistyped, so it goes.
   roster.withdraw_rest("ada", start: 38_000, now: 900)
 
+  // This call was meant to be at minute 1200. It would keep the real one out, so it's struck.
+  mistyped = roster.place_call("ada", at: 120_000)
+  _ = roster.settle(take mistyped, :timed_out)
+  struck = roster.strike_call("ada", at: 120_000)
+  Console.print("Struck the call at minute {struck.at}.")
+
   call = roster.place_call("ada", at: 1200)
   // Ring her here, and then say how it went: :accepted, :declined or :timed_out.
   report = roster.settle(take call, :timed_out)
@@ -46,6 +52,7 @@ A member can have any number of rests. A rest's *stretch* runs from the start th
 | `withdraw_rest(name, start, now)` | Removes the rest that has that present start, with its whole stretch, as if it had never been entered. It's refused if the stretch has begun by `now`, its first minute included. |
 | `place_call(name, at)` | Records a call, restarts each rest that it's inside, and returns a `PlacedCall`. A restarted rest may run into later ones, which don't move. Do this before you ring. |
 | `settle(take call, outcome)` | Ends the call, and reports whether it was in rest and an earliest duty time, as things now stand. After a call in rest, that's the first minute from the call's that's in no stretch. After any other call, it's `earliest_duty(name)`. |
+| `strike_call(name, at)` | Takes their last logged call, which has to be at that minute, out of the log and returns it. They're then as if it had never been placed. It's refused while the call is open, or a rest is later because of it. |
 | `earliest_duty(name)` | Returns the end of their latest rest, however far ahead that is, or none if they have no rest. |
 | `next_duty_time(name, from, length)` | Returns the first start, at or after `from`, at which a duty of that length overlaps no stretch. It may end just as a rest starts, and `from` may be in the past. |
 | `next_call_time(name, from)` | Returns the first minute, from `from` and their last call on, that's in no stretch. |
@@ -57,13 +64,26 @@ A member can have any number of rests. A rest's *stretch* runs from the start th
 - The methods that take a name fail with a `Refusal`, such as `:unknown_member`, and then change nothing.
 - A rest restarts when the call is placed, and not when it's settled.
 - **Enter each member's calls in time order.** A call, a rest or a withdrawal that's dated before their last call is refused with `:out_of_order(earliest)`. So is a call or a rest that's dated in a stretch, at a minute that no rest protects any more. A refused call restarts nothing, so one that's entered late never counts.
-- **Check a call's time before you enter it.** A call can't be taken back, so one that's dated far ahead by mistake blocks that member's calls and rests until then.
-- **Give a withdrawal the real time.** `now` isn't recorded, and is only checked against their last call, so too early a minute can withdraw a rest that's under way.
+- **Check a call's time before you enter it.** One that's dated far ahead by mistake blocks that member's calls, rests and withdrawals until it's struck, and one that restarts a rest is harder to put right. See below.
+- **Give a withdrawal the real time.** `now` isn't recorded, and is only checked against their last logged call, so too early a minute can withdraw a rest that's under way.
 - **The package keeps no duties.** A duty that fitted may not fit after a call or a new rest, so ask again.
+- If a member's stretches run unbroken from a call in rest to the largest Int, no duty fits after it. Its report then gives the largest Int, which is the last minute that can be counted.
 - Many calls can be open at once, and can be settled in any order. While you hold one, catch any failure and settle the call before you pass the failure on.
 - A roster can be moved, lent or shared between tasks, but not copied.
 - Settle a call on the roster that placed it. Rosters have no identity. `settle` can't fail, but it panics if the roster isn't waiting for such a call.
 - Millions of rests are fine if they're entered in time order, with gaps between them. Entering or withdrawing a rest takes time in proportion to those listed after it, and finding a free minute or a duty in proportion to the rests that it has to pass.
+
+## Putting a mistyped call right
+1. Settle the call, with any outcome. Until then, a strike is refused with `:call_not_settled`.
+2. Call `strike_call(name, at)` with the minute as it was typed, and keep the call that it returns, since the roster keeps no note of it. Only the last call logged can go, even if several share a minute, and any other minute is refused with `:no_such_call`. To reach an earlier call, strike the later ones first.
+3. Enter the call at its real minute, along with anything that it kept out, and any later calls that you struck. Rests that were entered or withdrawn in the meantime stay so.
+
+**A strike never changes a rest,** so that it can't take away rest that a member is owed. If the call moved a rest, the strike is refused with `:call_restarted_rest`. Where a mistyped call has landed in a planned rest:
+1. Enter that rest again as `rests` now lists it, starting at the call's minute. The later start is then the office's doing, and not the call's. If the rest has run into later ones, withdraw those first, with the call's minute as `now`.
+2. Strike the call.
+3. Withdraw the rest, with the real time as `now`, and enter the rests as they were planned. If it has really begun, it can't be withdrawn, and keeps its later start.
+
+A call can never be struck if it moved two rests at once, or if the rest that it moved was next replaced by one that starts at or after its old end. Nor can the calls before it.
 
 ## What's proved
 These hold for every time, every minimum and any number of rests:
@@ -72,6 +92,9 @@ These hold for every time, every minimum and any number of rests:
 - A new rest is refused only if the member is unknown, or the rest is empty, is out of order, overlaps several stretches, is earlier or shorter than the rest that it would replace, or would end past the largest Int.
 - A call is refused only if the member is unknown, it's out of order, or a restarted rest would end past the largest Int.
 - A withdrawal removes just one rest, which has the given start and whose stretch hasn't begun by the given minute. It's refused only if the member is unknown, it's before their last call, or they have no such rest.
+- A strike removes and returns just the member's last call, which is at the given minute and has been settled. Their earlier calls and outcomes, all their rests and every other member stay as they were, and time order then goes by the call before, if there is one.
+- A strike is refused only if the member is unknown, they have no last call at that minute, or that call is open or moved a rest.
+- Whatever rests were entered or withdrawn between a call and its strike, the member ends up with the same log, rests and stretches as in a roster that got those requests and never got the call. So nothing is out of order because of it.
 - A refused request changes nothing. Its reason is true, and the rest or the minute that it holds is the member's own.
 - Nothing but a withdrawal removes a rest, and nothing makes one earlier or shorter. A rest that had begun by the member's last call can't be withdrawn, whatever minute is given.
 - The latest rest is the one that ends last, or the later listed on a tie. The earliest duty time is exactly its end, and only a withdrawal moves that earlier. No logged call lies strictly between any rest's start and its end.
@@ -79,7 +102,7 @@ These hold for every time, every minimum and any number of rests:
 - The next call time is in no stretch, and is the first such minute from `from` and the last call on. A call that's placed then, with nothing changed in between, is never refused, and leaves every rest alone.
 - Once a minute has been in a rest that hasn't been withdrawn, it's never given as the next call time or as part of a duty, even after that rest has been restarted or replaced. A call at that minute is either refused, or is reported as inside rest and leaves them at least that rest's minimum before duty.
 - A member can be called, without disturbing a rest, at any minute from their last call on that has never been in a rest of theirs, or only in ones that have been withdrawn.
-- A placed call can still be settled after other calls, rests, withdrawals and members. Its report says whether it was in rest when it was placed, and gives the duty time that the table above describes. Settling logs the given outcome and changes nothing else, and no logged call or outcome is ever lost or rewritten.
+- A placed call can still be settled after other calls, rests, withdrawals, strikes and members. Its report says whether it was in rest when it was placed, and gives the duty time that the table above describes. Settling logs the given outcome and changes nothing else, no outcome is ever rewritten, and nothing but a strike removes a logged call.
 - Two calls that are open at once can be settled in either order, and each is logged with its own outcome.
 
 Each proof is about one roster, and takes the times that you give it on trust.
@@ -89,4 +112,4 @@ Each proof is about one roster, and takes the times that you give it on trust.
 
 **At run time,** `settle` checks that the roster is waiting for the call. That's proved to mean that its log has an unsettled call to the same member, at the same minute and the same place. Two rosters can both have one, and if you swap those calls, nothing notices: each roster logs the other's outcome, and each report describes the wrong roster.
 
-**Only tested** are a refusal's text, sharing a roster between tasks, speed, the demo and the example above. If a request is wrong in several ways, the proof allows any of the true reasons. The tests also compare the package with a model that lists each protected minute.
+**Only tested** are that a call which moved a rest can be struck once that rest has been put back from before its old end, a refusal's text, sharing a roster between tasks, speed, the demo and the example above. If a request is wrong in several ways, the proof allows any of the true reasons. The tests also compare the package with a model that lists each protected minute, and strikes a call by making every other request again.

@@ -15,6 +15,7 @@ sed -n '/^```stet$/,/^```$/p' "$package/README.md" | grep -v '^```' > src/main.s
 stet build --dev -o example > log 2>&1 || { cat log; exit 1; }
 ./example > printed
 diff - printed <<'EXPECTED'
+Struck the call at minute 120000.
 Rest restarted. No duty before minute 1800.
 Call again at minute 1800.
 A duty of 600 minutes can start at minute 1800.

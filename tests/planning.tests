@@ -128,7 +128,7 @@ test "a duty has to last a minute, and end at a time that can be counted" {
   expect roster.next_duty_time("ada", from: first, length: last) == first
 }
 
-// See the open question in NOTES.md.
+// README.md gives this limit.
 test "a report doesn't pass a member as free when their rests run to the last minute" {
   last = Int.max_value()
   var roster = roster_with([(last - 700, 100), (last - 600, 600)])
