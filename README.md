@@ -94,7 +94,7 @@ These hold for every time, every minimum and any number of rests:
 - A withdrawal removes just one rest, which has the given start and whose stretch hasn't begun by the given minute. It's refused only if the member is unknown, it's before their last call, or they have no such rest.
 - A strike removes and returns just the member's last call, which is at the given minute and has been settled. Their earlier calls and outcomes, all their rests and every other member stay as they were, and time order then goes by the call before, if there is one.
 - A strike is refused only if the member is unknown, they have no last call at that minute, or that call is open or moved a rest.
-- Whatever rests were entered or withdrawn between a call and its strike, the member ends up with the same log, rests and stretches as in a roster that got those requests and never got the call. So nothing is out of order because of it.
+- If a call is settled, any rests are then entered or withdrawn, and the call is then struck, the member ends up with the same log, rests and stretches as in a roster that got those requests and never got the call. So nothing is out of order because of it. That's only tested where other calls came and were struck in between, or the call was still open during those requests.
 - A refused request changes nothing. Its reason is true, and the rest or the minute that it holds is the member's own.
 - Nothing but a withdrawal removes a rest, and nothing makes one earlier or shorter. A rest that had begun by the member's last call can't be withdrawn, whatever minute is given.
 - The latest rest is the one that ends last, or the later listed on a tie. The earliest duty time is exactly its end, and only a withdrawal moves that earlier. No logged call lies strictly between any rest's start and its end.
