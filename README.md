@@ -91,21 +91,23 @@ These hold for every time, every minimum and any number of rests:
 - A new rest is added if it overlaps no stretch, and otherwise replaces the one that it overlaps. The others stay as they were, and the list stays in the order of first starts.
 - A new rest is refused only if the member is unknown, or the rest is empty, is out of order, overlaps several stretches, is earlier or shorter than the rest that it would replace, or would end past the largest Int.
 - A call is refused only if the member is unknown, it's out of order, or a restarted rest would end past the largest Int.
-- A withdrawal removes just one rest, which has the given start and whose stretch hasn't begun by the given minute. It's refused only if the member is unknown, it's before their last call, or they have no such rest.
+- A withdrawal removes just one rest, which has the given start and whose stretch hasn't begun by the given minute. It's refused only if the member is unknown, that minute is before their last call, no rest has that start, or its stretch has begun.
 - A strike removes and returns just the member's last call, which is at the given minute and has been settled. Their earlier calls and outcomes, all their rests and every other member stay as they were, and time order then goes by the call before, if there is one.
 - A strike is refused only if the member is unknown, they have no last call at that minute, or that call is open or moved a rest.
-- If a call is settled, any rests are then entered or withdrawn, and the call is then struck, the member ends up with the same log, rests and stretches as in a roster that got those requests and never got the call. So nothing is out of order because of it. That's only tested where other calls came and were struck in between, or the call was still open during those requests.
-- A refused request changes nothing. Its reason is true, and the rest or the minute that it holds is the member's own.
-- Nothing but a withdrawal removes a rest, and nothing makes one earlier or shorter. A rest that had begun by the member's last call can't be withdrawn, whatever minute is given.
+- A struck call leaves no trace. The member has the log, rests and stretches that they'd have had without it, given the rests and withdrawals that were accepted in the meantime. This is proved where the call was settled before those, and no other call of theirs came in between. Other cases are only tested.
+- So a struck call puts nothing out of order, but a rest that you entered again in order to strike it still can. The minutes that this rest gave up stay closed unless it's withdrawn, so they may keep the real call out.
+- A refused request changes nothing. Its reason is true, and so is any rest or minute that the refusal names.
+- Nothing but a withdrawal removes a rest, and nothing makes one earlier or shorter. A rest that had begun by the member's last logged call can't be withdrawn, whatever minute is given, for as long as that call isn't struck.
 - The latest rest is the one that ends last, or the later listed on a tie. The earliest duty time is exactly its end, and only a withdrawal moves that earlier. No logged call lies strictly between any rest's start and its end.
 - A duty that's said to fit overlaps no stretch, and no earlier start from `from` would do. One is refused only if the member is unknown, it's empty, or it fits nowhere from `from` that ends by the largest Int.
 - The next call time is in no stretch, and is the first such minute from `from` and the last call on. A call that's placed then, with nothing changed in between, is never refused, and leaves every rest alone.
 - Once a minute has been in a rest that hasn't been withdrawn, it's never given as the next call time or as part of a duty, even after that rest has been restarted or replaced. A call at that minute is either refused, or is reported as inside rest and leaves them at least that rest's minimum before duty.
 - A member can be called, without disturbing a rest, at any minute from their last call on that has never been in a rest of theirs, or only in ones that have been withdrawn.
-- A placed call can still be settled after other calls, rests, withdrawals, strikes and members. Its report says whether it was in rest when it was placed, and gives the duty time that the table above describes. Settling logs the given outcome and changes nothing else, no outcome is ever rewritten, and nothing but a strike removes a logged call.
+- A placed call can still be settled, whatever other requests come first. Its report says whether it was in rest when it was placed, and gives the duty time that the table above describes.
+- Settling logs the given outcome and changes nothing else. No outcome is ever rewritten, and nothing but a strike removes a logged call.
 - Two calls that are open at once can be settled in either order, and each is logged with its own outcome.
 
-Each proof is about one roster, and takes the times that you give it on trust.
+Each proof is about one roster, and takes the times that you give it on trust. The rules about placing a call hold whenever `place_call` returns or refuses. It's only tested that it never panics instead, as it might if a restarted rest would end past the largest Int.
 
 ## What's checked in other ways
 **The compiler** enforces that each call is settled exactly once, unless your program panics, is stopped or never gets that far. The call then stays in the log with no outcome, and its restart still counts. It also stops you from copying a roster, and from changing or making up a call or a rest. test/misuse.sh checks that such programs don't build.
