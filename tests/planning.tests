@@ -53,6 +53,22 @@ test "rests can be entered in any order, and one can only replace a single other
   expect listed(roster) == [(1000, 600), (1600, 300), (3100, 600)]
 }
 
+test "the next rest is added, though a restart has run into its time" {
+  var roster = roster_with([(1000, 600)])
+  _ = call(edit roster, at: 1500)
+  roster.start_rest("ada", 2000, 480)
+  expect listed(roster) == [(1500, 600), (2000, 480)]
+  expect roster.earliest_duty("ada") == 2480
+}
+
+test "the next rest doesn't replace the one under way, which a call still restarts" {
+  var roster = roster_with([(1000, 600)])
+  _ = call(edit roster, at: 1500)
+  roster.start_rest("ada", 2000, 600)
+  expect call(edit roster, at: 1800) is Report { was_in_rest: true, earliest_duty: some(2600), .. }
+  expect listed(roster) == [(1800, 600), (2000, 600)]
+}
+
 test "a minute that one rest gave up is open again once another protects it" {
   var roster = roster_with([(300, 600), (1000, 600), (1030, 600)])
   _ = call(edit roster, at: 800)
