@@ -47,8 +47,9 @@ fn answer_of(refusal: Refusal) -> Answer {
   }
 }
 
-// A rest has the minutes that it protects now, and those that it has given up.
-type Planned { protected: List<Int>, given_up: List<Int> = [] }
+// A rest has the minutes that the office entered, those that it protects now, and those that it has
+// given up.
+type Planned { entered: List<Int>, protected: List<Int>, given_up: List<Int> = [] }
 type Request = rest(Int, Int) | withdraw(Int, Int) | place(Int)
 type Model { rests: List<Planned> = [], calls: List<Call> = [], accepted: List<Request> = [] }
 
@@ -102,7 +103,7 @@ fn Model.rest(edit self, start: Int, minimum: Int) -> Answer {
   if minimum == 0 { return :empty }
   if not @is_in_order(start) { return :out_of_order(@first_in_order(start)) }
   minutes = minutes_from(start, minimum)
-  overlaps = @rests.map(rest => rest.stretch().any(minute => minutes.has(minute)))
+  overlaps = @rests.map(rest => rest.entered.any(minute => minutes.has(minute)))
   if overlaps.count(does => does) > 1 { return :several }
   if overlaps.find(true) is some(index) {
     protected = @rests[index].protected
@@ -112,8 +113,9 @@ fn Model.rest(edit self, start: Int, minimum: Int) -> Answer {
 
     if minimum < protected.size { return :shorter_than(protected) }
     @rests[index].move_to(start, minimum)
+    @rests[index].entered = @rests[index].stretch()
   } else {
-    @rests.push(Planned { protected: minutes })
+    @rests.push(Planned { entered: minutes, protected: minutes })
     @rests.sort_by(rest => rest.stretch()[0])
   }
 

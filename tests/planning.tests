@@ -151,3 +151,32 @@ test "a report doesn't pass a member as free when their rests run to the last mi
   expect call(edit roster, at: last - 700).earliest_duty == last
   expect roster.next_duty_time("ada", from: last - 700, length: 1) fails :duty_out_of_range
 }
+
+type Wait = Int where 0 <= it <= 4
+type Length = Int where 1 <= it <= 6
+type Event = call(Wait) | rest(Wait, Length)
+
+// No rest here overlaps another as it's entered, though calls often push one into the next.
+test "entering each rest as it starts gives the same as planning them all" (events: List<Event>) {
+  var late = roster_with([]), rests = List<(Minute, Int)>(), calls = List<Minute>()
+  var now = 0, last_end = 0
+  for event in events {
+    match event {
+      :call(wait) => {
+        now += wait
+        _ = call(edit late, at: now)
+        calls.push(now)
+      }
+      :rest(wait, minimum) => {
+        now = max(now, last_end) + wait
+        last_end = now + minimum
+        late.start_rest("ada", start: now, minimum)
+        rests.push((now, minimum))
+      }
+    }
+  }
+
+  var planned = roster_with(rests)
+  for at in calls { _ = call(edit planned, at) }
+  expect listed(late) == listed(planned) and late.calls("ada") == planned.calls("ada")
+}
