@@ -5,7 +5,7 @@
 2. **Should a call that's still open be struck?** It would leave the log without ever having ended, against rule 1. So it's refused until it has been settled.
 
 ## Rules that must always hold
-A rest's *stretch* runs from the start that it was first entered with to its present end. Rules 5 to 7 treat a withdrawn rest as never entered. A struck call is no longer a call of mine, but a strike is no exception to any rule.
+A rest's *stretch* runs from the start that it was first entered with to its present end. Its *entered minutes* run from that start to the end that it was last entered with. Rules 5 to 7 treat a withdrawn rest as never entered. A struck call is no longer a call of mine, but a strike is no exception to any rule.
 
 1. Every call that's placed ends as accepted, declined or timed out, and only once. None is left open because it was settled on a copy of its roster.
 2. A call restarts every rest of mine that it falls in, however many are planned and however the call ends, so I still get each one's full minimum from the time of the call. Entering another rest over one never lowers that minimum.
@@ -18,22 +18,23 @@ A rest's *stretch* runs from the start that it was first entered with to its pre
 9. Once a rest of mine has begun, nothing removes it or makes it end earlier.
 10. Striking my last call leaves my earlier calls, their outcomes and every other member as they were.
 11. Once a call is struck, nothing of mine is refused as out of order because of it.
+12. A new rest that's clear of another's entered minutes leaves that one as it was.
 
 ## Other rules
 - Names are compared exactly, so "Ada" and "ada" are two members. Adding a name twice is refused.
 - Each rest has its own minimum, of at least one minute. Times can be negative.
 - A call in a rest's first minute is reported as inside it, though the start doesn't move.
 - Several calls to one member can share a minute, and a rest can start in the minute of the last call.
-- A rest that overlaps no stretch is added, one that overlaps one replaces that rest, and one that overlaps several is refused. Touching isn't overlapping.
+- A rest that overlaps no rest's entered minutes is added, one that overlaps one's replaces that rest, and one that overlaps those of several is refused. Touching isn't overlapping.
 - A rest is checked for its minimum, its range, its time order and then its overlaps, and the first that fails is the reason given.
 - A minute is closed to calls and new rests if it's before the last call, or is in a stretch and no rest protects it.
 - A restarted rest may run into later ones. If any restarted rest would end out of range, the call is refused and none moves.
 - A report is as things stand at settling. For a call in rest it gives the first minute from the call's that's in no stretch, and for any other call the end of the latest rest.
 - A withdrawal is checked for a rest with that start, for its time order and then for whether the stretch has begun. Only a minute before the last call is out of order for it.
-- Rests that share a start have all been restarted by one call, so none of them can be withdrawn.
+- Rests only share a start if a call has restarted one of them there, so none of them can be withdrawn.
 - A duty or a rest is in range if it ends at or before the largest Int.
 - Only a member's last logged call can be struck. The one before it is then their last call, and rests that were entered or withdrawn since stay so.
 - A strike is checked for a last call at that minute, for whether it's settled and then for whether a rest is still later because of it.
 - A call that moved no rest can be struck even if it was in rest, as one in a rest's first minute is.
-- A call that moved a rest can be struck once that rest has been replaced by one that starts before its old end, since it would have been replaced just the same without the call.
+- A call that moved a rest can be struck once that rest has been replaced by one that overlaps its entered minutes.
 - Members and their past rests are never removed, and a call leaves the log only by being struck.

@@ -43,12 +43,12 @@ demo/main.stet is a longer example. Build it with `stet build demo/main.stet -o 
 ## Calls
 Times are whole minutes from any origin that you choose. Use a count that doesn't jump when the clocks change, such as minutes since 1970 in UTC. A rest of 600 minutes from minute 1000 protects minutes 1000 to 1599. The package reads no clock, places no real calls and keeps everything in memory.
 
-A member can have any number of rests. A rest's *stretch* runs from the start that it was first entered with to its present end, so it includes the minutes that the rest gave up by being restarted or put back.
+A member can have any number of rests. A rest's *stretch* runs from the start that it was first entered with to its present end, so it includes the minutes that the rest gave up by being restarted or put back. Its *entered minutes* run from that same start to the end that it was last entered with, so they leave out what calls have added.
 
 | Method of `Roster` | What it does |
 |-|-|
 | `add_member(name)` | Adds a member, who has no rest yet. |
-| `start_rest(name, start, minimum)` | Adds a rest that overlaps no stretch. Touching isn't overlapping. A rest that overlaps one stretch replaces that rest, and can't be earlier or shorter than it. One that overlaps several is refused. |
+| `start_rest(name, start, minimum)` | Adds a rest that overlaps no rest's entered minutes, even if a restarted rest has run into its time. Touching isn't overlapping. A rest that overlaps one rest's entered minutes replaces that rest, and can't be earlier or shorter than it now is. One that overlaps those of several is refused. |
 | `withdraw_rest(name, start, now)` | Removes the rest that has that present start, with its whole stretch, as if it had never been entered. It's refused if the stretch has begun by `now`, its first minute included. |
 | `place_call(name, at)` | Records a call, restarts each rest that it's inside, and returns a `PlacedCall`. A restarted rest may run into later ones, which don't move. Do this before you ring. |
 | `settle(take call, outcome)` | Ends the call, and reports whether it was in rest and an earliest duty time, as things now stand. After a call in rest, that's the first minute from the call's that's in no stretch. After any other call, it's `earliest_duty(name)`. |
@@ -88,8 +88,8 @@ A call can never be struck if it moved two rests at once, or if the rest that it
 ## What's proved
 These hold for every time, every minimum and any number of rests:
 - A call sets the start of each rest that it's inside to the call's time, and keeps each one's minimum. Every other rest, theirs or somebody else's, stays as it was.
-- A new rest is added if it overlaps no stretch, and otherwise replaces the one that it overlaps. The others stay as they were, and the list stays in the order of first starts.
-- A new rest is refused only if the member is unknown, or the rest is empty, is out of order, overlaps several stretches, is earlier or shorter than the rest that it would replace, or would end past the largest Int.
+- A new rest is added if it overlaps no rest's entered minutes, and otherwise replaces the one whose entered minutes it overlaps. The others stay as they were, and the list stays in the order of first starts.
+- A new rest is refused only if the member is unknown, or the rest is empty, is out of order, overlaps the entered minutes of several, is earlier or shorter than the rest that it would replace, or would end past the largest Int.
 - A call is refused only if the member is unknown, it's out of order, or a restarted rest would end past the largest Int.
 - A withdrawal removes just one rest, which has the given start and whose stretch hasn't begun by the given minute. It's refused only if the member is unknown, that minute is before their last call, no rest has that start, or its stretch has begun.
 - A strike removes and returns just the member's last call, which is at the given minute and has been settled. Their earlier calls and outcomes, all their rests and every other member stay as they were, and time order then goes by the call before, if there is one.

@@ -70,24 +70,15 @@ Refusal is Shown {
   }
 }
 
-// A call that moved a rest, by its place in the log, and the minute when that rest would have
-// ended. If it moved several, that's the soonest of their ends.
-data Restart { call: Size, old_end: Minute }
-
 type Member {
   schedule: Schedule = Schedule.new(),
   calls: List<Call> = [],
   last_call: Minute = Int.min_value(),
-  restarts: List<Restart> = [],  // These calls can't be struck, since a rest is later for each.
 }
   claim every call in @calls { call.at <= @last_call }
   claim @last_call == (@calls.last()?.at else Int.min_value())
   claim every index, call in @calls {
     every earlier in 0..index { @calls[earlier].at <= call.at }
-  }
-  claim every restart in @restarts { restart.call < @calls.size }
-  claim every index, restart in @restarts {
-    every later in index + 1..@restarts.size { restart.call < @restarts[later].call }
   }
   // No call, settled or not, is in the middle of a rest that the member is counted as having.
   claim every entry in @schedule.entries {
@@ -153,16 +144,14 @@ pub fn Roster.add_member(edit self, name: Str) fails Refusal {
   @members[name] = Member {}
 }
 
-// Gives a member a rest of `minimum` minutes from `start`. If it overlaps the stretch of a rest
-// that they have, it replaces that one.
+// Gives a member a rest of `minimum` minutes from `start`. If it overlaps the entered minutes of a
+// rest that they have, it replaces that one. Minutes that calls added to a rest don't count.
 pub fn Roster.start_rest(edit self, name: Str, start: Minute, minimum: Int) fails Refusal {
   claim succeeds
     == ((old @members).get(name) is some(member) and member.allows_rest(start, minimum))
   claim if succeeds and (old @members).get(name) is some(before) {
-    @members[name]
-        == Member { ..before, schedule: @members[name].schedule, restarts: @members[name].restarts }
+    @members[name] == Member { ..before, schedule: @members[name].schedule }
       and @members[name].schedule.has_entered(before.schedule, start, minimum)
-      and @members[name].has_dropped_restarts(before, start)
   }
 
   // The reason that's given for a refusal is true.
@@ -193,12 +182,6 @@ pub fn Roster.start_rest(edit self, name: Str, start: Minute, minimum: Int) fail
       // A call in the overlap would restart the new minimum, while the old one is still owed.
       if minimum < replaced.minimum { fail :would_shorten_rest(replaced) }
       member.schedule.replace(index, rest)
-
-      // A rest that starts before a restarted one's old end would have replaced it without the call
-      // too, so that call has left no mark.
-      while member.restarts.last() is some(restart) and start < restart.old_end {
-        _ = member.restarts.pop()
-      }
     }
     :across_several => fail :overlaps_several_rests
   }
@@ -252,10 +235,6 @@ pub fn Roster.place_call(edit self, name: Str, at: Minute) -> PlacedCall fails R
       and result.index == before.calls.size
   }
 
-  claim if succeeds and (old @members).get(name) is some(before) {
-    @members[name].has_noted_restart(before, at)
-  }
-
   claim if succeeds {
     result.member == name and result.at == at and @is_waiting_for(result)
   }
@@ -275,11 +254,10 @@ pub fn Roster.place_call(edit self, name: Str, at: Minute) -> PlacedCall fails R
   edit member = @members.get(name) else fail :unknown_member
   earliest = member.first_in_order(at)
   if at < earliest { fail :out_of_order(earliest) }
-  effect = member.schedule.restart(at) else fail :time_out_of_range
+  was_in_rest = member.schedule.restart(at) else fail :time_out_of_range
   index = member.calls.size
   member.last_call = at
-  member.calls.push(Call { at, was_in_rest: effect.was_in_rest, outcome: none })
-  if effect.old_end is some(old_end) { member.restarts.push(Restart { call: index, old_end }) }
+  member.calls.push(Call { at, was_in_rest, outcome: none })
   PlacedCall { member: name, at, index }
 }
 
@@ -361,9 +339,10 @@ pub fn Roster.strike_call(edit self, name: Str, at: Minute) -> Call fails Refusa
   if call.at != at { fail :no_such_call }
   if call.outcome is none { fail :call_not_settled }
   index = member.calls.size - 1
-  if member.restarts.last()?.call == index { fail :call_restarted_rest }
+  previous_call = member.calls[..index].last()?.at else Int.min_value()
+  if member.schedule.is_moved_by_call(at, previous_call) { fail :call_restarted_rest }
   member.calls.truncate(index)
-  member.last_call = member.calls.last()?.at else Int.min_value()
+  member.last_call = previous_call
   call
 }
 
@@ -459,7 +438,7 @@ spec fn Member.allows_rest(self, start: Minute, minimum: Int) -> Bool {
     and start + minimum <= Int.max_value()
     and not @schedule.overlaps_several(start, start + minimum)
     and every entry in @schedule.entries {
-      if entry.shares_time_with(start, start + minimum) {
+      if entry.is_entered_over(start, start + minimum) {
         start >= entry.rest.start and minimum >= entry.rest.minimum
       }
     }
@@ -478,7 +457,8 @@ spec fn Member.allows_withdrawal(self, start: Minute, now: Minute) -> Bool {
 
 // A rest is later than it would have been without the last call.
 spec fn Member.has_restart_by_last_call(self) -> Bool {
-  any restart in @restarts { restart.call == @calls.size - 1 }
+  @calls.count(call => call.at == @last_call) == 1
+    and any entry in @schedule.entries { entry.entered_start < entry.rest.start == @last_call }
 }
 
 spec fn Member.allows_strike(self, at: Minute) -> Bool {
@@ -562,24 +542,6 @@ spec fn Member.has_open(self, call: PlacedCall) -> Bool {
   }
 }
 
-// The call that was just placed is listed as a restart if it moved a rest, and otherwise isn't.
-spec fn Member.has_noted_restart(self, before: Member, at: Minute) -> Bool {
-  if before.schedule.is_first_end_moved(none, at) { return @restarts == before.restarts }
-  @restarts.last() is some(restart)
-    and @restarts == before.restarts + [restart]
-    and restart.call == before.calls.size
-    and before.schedule.is_first_end_moved(restart.old_end, at)
-}
-
-// Only the latest restarts have gone, whose old ends are after the start of a new rest.
-spec fn Member.has_dropped_restarts(self, before: Member, start: Minute) -> Bool {
-  @restarts.size <= before.restarts.size
-    and @restarts == before.restarts[..@restarts.size]
-    and every index in @restarts.size..before.restarts.size {
-      start < before.restarts[index].old_end
-    }
-}
-
 // No rest has gone, moved earlier or become shorter, so the earliest duty time is no earlier.
 spec fn Member.keeps_rests_of(self, before: Member) -> Bool {
   every was in before.schedule.entries { @schedule.keeps(was) }
@@ -653,17 +615,11 @@ internal spec fn Roster.has_call_since(self, name: Str, at: Minute) -> Bool {
 }
 
 internal spec fn Roster.would_move_rest(self, name: Str, at: Minute) -> Bool {
-  @members.get(name) is some(member) and not member.schedule.is_first_end_moved(none, at)
+  @members.get(name) is some(member) and member.schedule.entries.any(entry => entry.is_moved_by(at))
 }
 
 internal spec fn Roster.can_strike(self, name: Str, at: Minute) -> Bool {
   @members.get(name) is some(member) and member.allows_strike(at)
-}
-
-// The member has the same history in both, and the same calls of theirs can't be struck.
-internal spec fn Roster.has_same_record(self, name: Str, other: Roster) -> Bool {
-  @has_same_history(name, other)
-    and @members.get(name)?.restarts == other.members.get(name)?.restarts
 }
 
 // The member has the same rests, stretches and calls in both, so the same minutes are in order.
@@ -675,21 +631,15 @@ internal spec fn Roster.has_same_history(self, name: Str, other: Roster) -> Bool
     and member.last_call == same.last_call
 }
 
-// The member has one more call here than in the other roster, at the given minute. Their rests only
-// differ while that call is listed as a restart.
+// The member has one more call here than in the other roster, at the given minute. Their rests are
+// what that call would make of the other's.
 internal spec fn Roster.is_one_call_ahead(self, name: Str, other: Roster, at: Minute) -> Bool {
   @members.get(name) is some(member)
     and other.members.get(name) is some(twin)
     and member.calls.size == twin.calls.size + 1
     and member.calls[..twin.calls.size] == twin.calls
     and twin.last_call <= at == member.last_call
-    and if member.restarts.last() is some(restart) and restart.call == twin.calls.size {
-      at < restart.old_end
-        and (member.schedule.is_moved_from(twin.schedule, at, restart.old_end)
-          or member.schedule.is_past_undoing(at, restart.old_end))
-    } else {
-      member.schedule.entries == twin.schedule.entries
-    }
+    and member.schedule.is_restart_of(twin.schedule, at)
 }
 
 spec fn Roster.differs_only_in(self, name: Str, before: Roster) -> Bool {

@@ -201,7 +201,7 @@ pub fn strike_at_once(edit roster: Roster, name: Str, at: Minute, outcome: Outco
   report = roster.settle(take call, outcome)
   prove roster.can_strike(name, at) == not moves_rest
   struck = roster.strike_call(name, at) catch _ { return moves_rest }
-  prove roster.has_same_record(name, before)
+  prove roster.has_same_history(name, before)
   not moves_rest and struck == Call { at, was_in_rest: report.was_in_rest, outcome }
 }
 

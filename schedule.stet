@@ -2,13 +2,17 @@
 
 import ./rest { Minute, Rest }
 
-// A rest, and the start that it was first entered with. Its stretch runs from there to its end.
-internal data Entry { first_start: Minute, rest: Rest } where first_start <= rest.start
+// A rest, and the starts that it was first and last entered with. Only calls take it later than
+// `entered_start`. Its stretch runs from `first_start` to its present end, and its entered minutes
+// run from there to the end that it was last entered with.
+internal data Entry { first_start: Minute, entered_start: Minute, rest: Rest }
+  where first_start <= entered_start <= rest.start
 
-// Says whether the stretch has any of the minutes from `start` up to, but not including, `end`.
-fn Entry.overlaps(self, start: Minute, end: Minute) -> Bool {
-  @first_start < end and start < @rest.end()
+fn Entry.new(rest: Rest) -> Entry {
+  Entry { first_start: rest.start, entered_start: rest.start, rest }
 }
+
+fn Entry.entered_end(self) -> Minute { @entered_start + @rest.minimum }
 
 // A rest can be pushed right past later ones, so the ends aren't in order. To let a search skip the
 // rests that are over, `reach` has a minute for each rest by which it and all before it have ended.
@@ -46,7 +50,8 @@ fn Schedule.near(self, first: Minute, last: Minute) -> (Size, Size) {
   (low, high)
 }
 
-// Where a new rest belongs, going by how many stretches it overlaps: none, one or more.
+// Where a new rest belongs, going by how many rests' entered minutes it overlaps: none, one or
+// more.
 internal type Slot = before(Size) | instead_of(Size) | across_several
 
 internal fn Schedule.slot_for(self, rest: Rest) -> Slot {
@@ -61,10 +66,10 @@ internal fn Schedule.slot_for(self, rest: Rest) -> Slot {
   for index in low..high {
     invariant slot == :before(high) or (slot is :instead_of(found) and found < index)
     invariant every done in 0..index {
-      (@entries[done].end() > rest.start) == (slot == :instead_of(done))
+      (@entries[done].entered_end() > rest.start) == (slot == :instead_of(done))
     }
 
-    if not @entries[index].overlaps(rest.start, rest.end()) { continue }
+    if @entries[index].entered_end() <= rest.start { continue }
     if slot is :instead_of(_) { return :across_several }
     slot = :instead_of(index)
   }
@@ -75,11 +80,10 @@ internal fn Schedule.slot_for(self, rest: Rest) -> Slot {
 internal fn Schedule.insert(edit self, index: Size, rest: Rest) {
   proved require @has_room_before(index, rest)
 
-  claim @entries
-    == (old @entries)[..index] + [Entry { first_start: rest.start, rest }] + (old @entries)[index..]
+  claim @entries == (old @entries)[..index] + [Entry.new(rest)] + (old @entries)[index..]
 
   reach = if index == 0 { rest.end() } else { @reach[index - 1] }
-  @entries.insert(index, Entry { first_start: rest.start, rest })
+  @entries.insert(index, Entry.new(rest))
   @reach.insert(index, reach)
   extend_reach(edit @reach, @entries, index, index + 1)
 }
@@ -88,9 +92,13 @@ internal fn Schedule.insert(edit self, index: Size, rest: Rest) {
 internal fn Schedule.replace(edit self, index: Size, rest: Rest) {
   proved require index < @entries.size and @entries[index].rest.start <= rest.start
 
-  claim @entries == (old @entries).with_item_at(index, Entry { ..(old @entries)[index], rest })
+  claim @entries == (old @entries).with_item_at(index, Entry {
+    ..(old @entries)[index],
+    entered_start: rest.start,
+    rest,
+  })
 
-  @entries[index] = Entry { ..@entries[index], rest }
+  @entries[index] = Entry { ..@entries[index], entered_start: rest.start, rest }
   extend_reach(edit @reach, @entries, index, index + 1)
 }
 
@@ -103,30 +111,23 @@ internal fn Schedule.remove(edit self, index: Size) {
   @reach.remove(index)
 }
 
-// What a call did. `old_end` is the soonest that any rest that it moved was going to end. A call in
-// a rest's first minute is in rest, but doesn't move it.
-internal data Effect { was_in_rest: Bool, old_end: Minute? }
-
-// Restarts every rest that protects the minute. If one would then end later than an Int can say, it
-// returns none and changes nothing.
-internal fn Schedule.restart(edit self, at: Minute) -> Effect? {
+// Restarts every rest that protects the minute, and says whether there were any. If one would then
+// end later than an Int can say, it returns none and changes nothing.
+internal fn Schedule.restart(edit self, at: Minute) -> Bool? {
   claim (result is none) == (old self).restarts_out_of_range(at)
-  claim if result is some(effect) {
-    effect.was_in_rest == (old self).protects(at)
-      and (old self).is_first_end_moved(effect.old_end, at)
-      and @is_restart_of(old self, at)
+  claim if result is some(was_in_rest) {
+    was_in_rest == (old self).protects(at) and @is_restart_of(old self, at)
   } else {
     identical(self, old self)
   }
 
   (low, high) = @near(at, at)
-  var was_in_rest = false, old_end: Minute? = none
+  var was_in_rest = false
   for index in low..high {
     rest = @entries[index].rest
     if not rest.protects(at) { continue }
     if rest.after_call(at) is none { return none }
     was_in_rest = true
-    if rest.start < at { old_end = min(old_end else rest.end(), rest.end()) }
   }
 
   for index in low..high {
@@ -135,7 +136,19 @@ internal fn Schedule.restart(edit self, at: Minute) -> Effect? {
   }
 
   extend_reach(edit @reach, @entries, low, high)
-  Effect { was_in_rest, old_end }
+  was_in_rest
+}
+
+// Says whether the last call, at `at`, has left a rest later than it would have been.
+internal fn Schedule.is_moved_by_call(self, at: Minute, previous_call: Minute) -> Bool {
+  claim result == any entry in @entries {
+    entry.rest.start == at and max(entry.entered_start, previous_call) < at
+  }
+
+  (low, high) = @near(at, at)
+  @entries[low..high].any(
+    entry => entry.rest.start == at and max(entry.entered_start, previous_call) < at
+  )
 }
 
 // Brings `reach` up to date after the rests from `low` up to `high` have changed.
@@ -253,6 +266,11 @@ internal spec fn Entry.shares_time_with(self, start: Int, end: Int) -> Bool {
   max(@first_start, start) < min(@end(), end)
 }
 
+// Some of the minutes from `start` up to, but not including, `end` are among its entered minutes.
+internal spec fn Entry.is_entered_over(self, start: Int, end: Int) -> Bool {
+  max(@first_start, start) < min(@entered_start + @rest.minimum, end)
+}
+
 internal spec fn Entry.protects(self, at: Int) -> Bool { @rest.start <= at < @end() }
 
 internal spec fn Entry.is_moved_by(self, at: Int) -> Bool { @rest.start < at < @end() }
@@ -289,43 +307,39 @@ internal spec fn Schedule.restarts_out_of_range(self, at: Int) -> Bool {
 internal spec fn Schedule.is_restart_of(self, before: Schedule, at: Int) -> Bool {
   @entries.size == before.entries.size and every index, was in before.entries {
     @entries[index].first_start == was.first_start
+      and @entries[index].entered_start == was.entered_start
       and @entries[index].rest.minimum == was.rest.minimum
       and @entries[index].rest.start == if was.protects(at) { at } else { was.rest.start }
   }
 }
 
-// The minute is the first end among the rests that a call would move, or none if it would move
-// none.
-internal spec fn Schedule.is_first_end_moved(self, minute: Minute?, at: Int) -> Bool {
-  end = minute else return every entry in @entries { not entry.is_moved_by(at) }
-  (any entry in @entries { entry.is_moved_by(at) and entry.end() == end })
-    and every entry in @entries {
-      if entry.is_moved_by(at) { end <= entry.end() }
-    }
-}
-
 internal spec fn Schedule.has_room_before(self, index: Int, rest: Rest) -> Bool {
   index <= @entries.size and every other, entry in @entries {
-    if other < index { entry.end() <= rest.start } else { entry.first_start >= rest.end() }
+    if other < index { entry.entered_end() <= rest.start } else { entry.first_start >= rest.end() }
   }
+}
+
+internal spec fn Schedule.overlaps_none(self, start: Int, end: Int) -> Bool {
+  every entry in @entries { not entry.is_entered_over(start, end) }
 }
 
 internal spec fn Schedule.overlaps_only(self, index: Int, start: Int, end: Int) -> Bool {
   0 <= index < @entries.size
-    and every other, entry in @entries { entry.shares_time_with(start, end) == (other == index) }
+    and every other, entry in @entries { entry.is_entered_over(start, end) == (other == index) }
 }
 
 internal spec fn Schedule.would_replace(self, rest: Rest, start: Int, end: Int) -> Bool {
   any index, entry in @entries { entry.rest == rest and @overlaps_only(index, start, end) }
 }
 
-// The rest was added if it overlapped nothing, and otherwise replaced what it overlapped. The
-// others are as they were.
+// The rest was added if it overlapped no entered minutes, and otherwise replaced the rest whose
+// entered minutes it overlapped. The others are as they were.
 internal spec fn Schedule.has_entered(self, before: Schedule, start: Int, minimum: Int) -> Bool {
   any index, entry in @entries {
     entry.rest.start == start
+      and entry.entered_start == start
       and entry.rest.minimum == minimum
-      and if before.is_clear(start, start + minimum) {
+      and if before.overlaps_none(start, start + minimum) {
         entry.first_start == start and @entries.without(index) == before.entries
       } else {
         before.overlaps_only(index, start, start + minimum)
@@ -359,8 +373,8 @@ internal spec fn Schedule.is_last_end(self, minute: Minute?) -> Bool {
 
 internal spec fn Schedule.overlaps_several(self, start: Int, end: Int) -> Bool {
   any index, entry in @entries {
-    entry.shares_time_with(start, end)
-      and any earlier in 0..index { @entries[earlier].shares_time_with(start, end) }
+    entry.is_entered_over(start, end)
+      and any earlier in 0..index { @entries[earlier].is_entered_over(start, end) }
   }
 }
 
@@ -371,21 +385,4 @@ internal spec fn Schedule.is_latest(self, latest: Rest?) -> Bool {
       if other_index <= index { other.end() <= entry.end() } else { other.end() < entry.end() }
     }
   }
-}
-
-// The two differ only in rests that a call at `at` has moved, none of which ends before `old_end`
-// in the twin. So a new rest that starts between those minutes overlaps each of them, in both.
-internal spec fn Schedule.is_moved_from(self, twin: Schedule, at: Int, old_end: Int) -> Bool {
-  @entries.size == twin.entries.size and every index, was in twin.entries {
-    @entries[index] == was
-      or (@entries[index].first_start == was.first_start
-        and @entries[index].rest.minimum == was.rest.minimum
-        and was.rest.start < at == @entries[index].rest.start
-        and old_end <= was.end())
-  }
-}
-
-// A stretch has given up every minute from `at` to `old_end`, so no new rest can start in those.
-internal spec fn Schedule.is_past_undoing(self, at: Int, old_end: Int) -> Bool {
-  any entry in @entries { entry.first_start < at and old_end <= entry.rest.start }
 }

@@ -30,6 +30,14 @@ test "a rest that only touches a stretch doesn't overlap it" {
   expect schedule.slot_for(rest_of(1599, 802)) == :across_several
 }
 
+test "a new rest's place goes by entered minutes, and not by those that a call added" {
+  var schedule = schedule_of([(1000, 600), (1700, 480)])
+  _ = schedule.restart(1500)
+  expect schedule.slot_for(rest_of(1599, 101)) == :instead_of(0)
+  expect schedule.slot_for(rest_of(1600, 100)) == :before(1)
+  expect schedule.slot_for(rest_of(1600, 101)) == :instead_of(1)
+}
+
 test "a stretch is found behind the shorter ones that it has run past" {
   var schedule = schedule_of([(1000, 600), (1600, 10), (1700, 10)])
   schedule.replace(0, rest_of(1500, 600))
@@ -55,10 +63,8 @@ test "a search skips the rests that are over, and those that are still to come" 
 
 test "a restart moves each rest that protects the minute, and no other" {
   var schedule = schedule_of([(0, 10), (1000, 600), (1700, 480), (3000, 600)])
-  expect schedule.restart(999) == Effect { was_in_rest: false, old_end: none }
-  expect schedule.restart(1500) == Effect { was_in_rest: true, old_end: 1600 }
-  expect schedule.restart(1750) == Effect { was_in_rest: true, old_end: 2100 }
-  expect schedule.restart(1750) == Effect { was_in_rest: true, old_end: none }
+  expect schedule.restart(999) == false
+  for at in [1500, 1750, 1750] { expect schedule.restart(at) == true }
   expect schedule.entries.map(entry => entry.rest)
     == [rest_of(0, 10), rest_of(1750, 600), rest_of(1750, 480), rest_of(3000, 600)]
   expect schedule.reach == [10, 2350, 2350, 3600]

@@ -178,5 +178,9 @@ test "entering each rest as it starts gives the same as planning them all" (even
 
   var planned = roster_with(rests)
   for at in calls { _ = call(edit planned, at) }
-  expect listed(late) == listed(planned) and late.calls("ada") == planned.calls("ada")
+  expect listed(late) == listed(planned)
+
+  // A call stays logged as outside a rest that's then entered from that very minute.
+  expect planned.calls("ada").map(logged => logged.was_in_rest)
+    == late.calls("ada").map(logged => logged.was_in_rest or rests.any(rest => rest.0 == logged.at))
 }

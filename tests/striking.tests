@@ -158,16 +158,15 @@ test "a restart can't be struck if a later rest only replaced it because of the 
   expect roster.strike_call("ada", at: 1200) fails :call_restarted_rest
 }
 
-test "a rest that's put back frees each restart whose old minutes it starts in" {
+test "a rest that's put back frees each restart, and one that's added frees none" {
   var roster = roster_with([(1000, 600)])
   for at in [1200, 1500] { _ = call(edit roster, at) }
   start = each(1599, 1600)
   roster.start_rest("ada", start, 600)
-  _ = roster.strike_call("ada", at: 1500)
   if start == 1599 {
-    _ = roster.strike_call("ada", at: 1200)
+    for at in [1500, 1200] { _ = roster.strike_call("ada", at) }
   } else {
-    expect roster.strike_call("ada", at: 1200) fails :call_restarted_rest
+    expect roster.strike_call("ada", at: 1500) fails :call_restarted_rest
   }
 }
 
