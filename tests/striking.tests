@@ -192,3 +192,79 @@ test "a mistyped call that lands in a planned rest can be put right" {
   expect listed(roster) == [(1000, 600), (169_900, 600), (170_550, 60)]
   expect not call(edit roster, at: 1700).was_in_rest
 }
+
+test "putting a call right keeps the rest that it had run into" {
+  var roster = roster_with([(1000, 600), (2000, 480)])
+  _ = call(edit roster, at: 1505)
+  expect roster.strike_call("ada", at: 1505).was_in_rest
+  expect listed(roster) == [(1000, 600), (2000, 480)]
+  expect call(edit roster, at: 1550) is Report { was_in_rest: true, earliest_duty: some(2480), .. }
+  expect listed(roster) == [(1550, 600), (2000, 480)]
+}
+
+test "two mistyped calls in a planned rest are struck in turn, and the real one gets in" {
+  var roster = roster_with([(1000, 600), (169_900, 600)])
+  for at in [170_000, 170_550] { _ = call(edit roster, at) }
+  _ = roster.strike_call("ada", at: 170_550)
+  expect listed(roster) == [(1000, 600), (170_000, 600)]
+  _ = roster.strike_call("ada", at: 170_000)
+  expect listed(roster) == [(1000, 600), (169_900, 600)]
+  expect call(edit roster, at: 1200) is Report { was_in_rest: true, earliest_duty: some(1800), .. }
+}
+
+test "real calls that were struck to reach an earlier one can be entered again" {
+  var roster = roster_with([(1000, 600)])
+  for at in [70, 1200, 1300] { _ = call(edit roster, at) }
+  _ = roster.strike_call("ada", at: 1300)
+  expect listed(roster) == [(1200, 600)]
+  for at in [1200, 70] { _ = roster.strike_call("ada", at) }
+  for at in [700, 1200] { _ = call(edit roster, at) }
+  expect call(edit roster, at: 1300).earliest_duty == 1900
+  expect roster.calls("ada").map(logged => (logged.at, logged.was_in_rest))
+    == [(700, false), (1200, true), (1300, true)]
+}
+
+test "a strike takes each rest that the call moved back to its own start" {
+  var roster = roster_with([(1000, 600), (1700, 480)])
+  for at in [1500, 1800] { _ = call(edit roster, at) }
+  expect listed(roster) == [(1800, 600), (1800, 480)]
+  _ = roster.strike_call("ada", at: 1800)
+  expect listed(roster) == [(1500, 600), (1700, 480)]
+  expect roster.start_rest("ada", 1599, 600) fails :overlaps_several_rests
+  roster.start_rest("ada", 1800, 480)
+  expect listed(roster) == [(1500, 600), (1800, 480)]
+}
+
+test "a rest that was replaced after the struck call stays as entered" {
+  var roster = roster_with([(1000, 600)])
+  _ = call(edit roster, at: 1500)
+  expect roster.start_rest("ada", 1599, 599) fails :would_shorten_rest(_)
+  roster.start_rest("ada", 1599, 600)
+  expect listed(roster) == [(1599, 600)]
+  _ = roster.strike_call("ada", at: 1500)
+  expect listed(roster) == [(1599, 600)]
+  expect call(edit roster, at: 1200) fails :out_of_order(1599)
+}
+
+test "a rest that was added after the struck call stays, and the restarted one goes back" {
+  var roster = roster_with([(1000, 600)])
+  _ = call(edit roster, at: 1500)
+  roster.start_rest("ada", 1600, 600)
+  _ = roster.strike_call("ada", at: 1500)
+  expect listed(roster) == [(1000, 600), (1600, 600)]
+  expect call(edit roster, at: 1200) is Report { was_in_rest: true, earliest_duty: some(2200), .. }
+}
+
+test "a restart stands while its call is open, and its minutes are free once that's struck" {
+  var roster = roster_with([(1000, 600)])
+  placed = roster.place_call("ada", at: 1570)
+  expect roster.strike_call("ada", at: 1570) fails :call_not_settled
+  duty = roster.earliest_duty("ada") catch e { panic("{e}") }
+  _ = roster.settle(take placed, :timed_out)
+  expect duty == 2170
+
+  _ = roster.strike_call("ada", at: 1570)
+  expect roster.next_call_time("ada", from: 1100) == 1600
+  expect roster.next_duty_time("ada", from: 1100, length: 480) == 1600
+  expect call(edit roster, at: 1750) is Report { was_in_rest: false, earliest_duty: some(1600), .. }
+}
