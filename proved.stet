@@ -188,21 +188,17 @@ pub fn begun_rest_stays(
   i128(duty) - at >= rest.minimum
 }
 
-// A call that has just been settled can be struck unless it was after the first minute of a rest.
-// The member's whole record is then what it was before, so nothing is refused because of the call.
+// A call that has just been settled can always be struck, whatever it restarted. The member's whole
+// record is then what it was before, so nothing is refused because of the call.
 pub fn strike_at_once(edit roster: Roster, name: Str, at: Minute, outcome: Outcome) -> Bool {
   claim succeeds and result
 
   spec before = roster
-  rests = roster.rests(name) catch _ { return true }
-  moves_rest = rests.any(rest => rest.start < at < rest.end())
-  prove roster.would_move_rest(name, at) == moves_rest
   call = roster.place_call(name, at) catch _ { return true }
   report = roster.settle(take call, outcome)
-  prove roster.can_strike(name, at) == not moves_rest
-  struck = roster.strike_call(name, at) catch _ { return moves_rest }
+  struck = roster.strike_call(name, at)
   prove roster.has_same_history(name, before)
-  not moves_rest and struck == Call { at, was_in_rest: report.was_in_rest, outcome }
+  struck == Call { at, was_in_rest: report.was_in_rest, outcome }
 }
 
 pub type Plan = start_rest(Minute, Int) | withdraw_rest(Minute, Minute)

@@ -155,8 +155,7 @@ fn Model.place(edit self, at: Int) -> Answer {
   :allowed
 }
 
-// Starts again, and makes every accepted request but the call. That's refused if a rest would lose
-// any of its minutes.
+// Starts again, and makes every accepted request but the call.
 fn Model.strike(edit self, at: Int) -> Answer {
   call = @calls.last() else return :no_call
   if call.at != at { return :no_call }
@@ -166,15 +165,13 @@ fn Model.strike(edit self, at: Int) -> Answer {
   var again = Model {}
   for index, request in @accepted {
     if index == struck { continue }
-    _ = match request {
+    answer = match request {
       :rest(start, minimum) => again.rest(start, minimum)
       :withdraw(start, now) => again.withdraw(start, now)
       :place(minute) => again.place(minute)
     }
-  }
 
-  for rest in @rests {
-    if not again.rests.any(kept => kept.stretch().starts_with(rest.stretch())) { return :restarted }
+    expect answer == :allowed
   }
 
   for index, edit kept in again.calls { kept.outcome = @calls[index].outcome }
