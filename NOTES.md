@@ -1,11 +1,10 @@
 # Notes
 
 ## Open questions
-1. **Should a strike be able to undo a restart?** The ticket has a struck call count as never placed. If the call moved a rest, that would end the rest earlier and free minutes that it has protected, against rules 5, 6 and 9, which the ticket doesn't name. Striking the call and leaving the restart would break rule 11, since the minutes that the rest gave up would stay closed. So that strike is refused, unless the office has since put the rest back itself. The cost is that a mistyped call that lands in a planned rest takes more steps to put right, and one that moves two rests at once can't be struck at all. If a strike gave the real time, as a withdrawal does, it could undo the restart of a rest that hadn't begun, but rules 5 and 6 would need that exception.
-2. **Should a call that's still open be struck?** It would leave the log without ever having ended, against rule 1. So it's refused until it has been settled.
+1. **Should a real call that was struck be let back in where a rest has since been replaced?** With (1000, 600), type 700 as 70, call at 1200, and replace the rest by (1300, 600). Reaching 70 means striking 1200, which is then out of order until 1300. That follows from the rules on time order and on replaced rests, so it's refused, and README.md warns of it. The member loses no rest, since the replacement ends later than the call would have made it, but the log loses a real call.
 
 ## Rules that must always hold
-A rest's *stretch* runs from the start that it was first entered with to its present end. Its *entered minutes* run from that start to the end that it was last entered with. Rules 5 to 7 treat a withdrawn rest as never entered. A struck call is no longer a call of mine, but a strike is no exception to any rule.
+A rest's *stretch* runs from the start that it was first entered with to its present end. Its *entered minutes* run from that start to the end that it was last entered with. Rules 5 to 7 treat a withdrawn rest as never entered. A struck call is no longer a call of mine, and rules 5, 6, 7 and 9 treat it as never placed.
 
 1. Every call that's placed ends as accepted, declined or timed out, and only once. None is left open because it was settled on a copy of its roster.
 2. A call restarts every rest of mine that it falls in, however many are planned and however the call ends, so I still get each one's full minimum from the time of the call. Entering another rest over one never lowers that minimum.
@@ -19,12 +18,14 @@ A rest's *stretch* runs from the start that it was first entered with to its pre
 10. Striking my last call leaves my earlier calls, their outcomes and every other member as they were.
 11. Once a call is struck, nothing of mine is refused as out of order because of it.
 12. A new rest that's clear of another's entered minutes leaves that one as it was.
+13. Once a call is struck, my rests, stretches and log are as if it had never been placed, given the rests entered and withdrawn since.
+14. A strike takes away no rest that the office entered, or that a call still in my log earned me.
 
 ## Other rules
 - Names are compared exactly, so "Ada" and "ada" are two members. Adding a name twice is refused.
 - Each rest has its own minimum, of at least one minute. Times can be negative.
 - A call in a rest's first minute is reported as inside it, though the start doesn't move.
-- Several calls to one member can share a minute, and a rest can start in the minute of the last call.
+- Several calls to one member can share a minute, and a rest can start in the minute of the last call. That call stays logged as it was, but is in rest if it's struck and entered again.
 - A rest that overlaps no rest's entered minutes is added, one that overlaps one's replaces that rest, and one that overlaps those of several is refused. Touching isn't overlapping.
 - A rest is checked for its minimum, its range, its time order and then its overlaps, and the first that fails is the reason given.
 - A minute is closed to calls and new rests if it's before the last call, or is in a stretch and no rest protects it.
@@ -34,7 +35,6 @@ A rest's *stretch* runs from the start that it was first entered with to its pre
 - Rests only share a start if a call has restarted one of them there, so none of them can be withdrawn.
 - A duty or a rest is in range if it ends at or before the largest Int.
 - Only a member's last logged call can be struck. The one before it is then their last call, and rests that were entered or withdrawn since stay so.
-- A strike is checked for a last call at that minute, for whether it's settled and then for whether a rest is still later because of it.
-- A call that moved no rest can be struck even if it was in rest, as one in a rest's first minute is.
-- A call that moved a rest can be struck once that rest has been replaced by one that overlaps its entered minutes.
+- A strike is checked for a last call at that minute, and then for whether it's settled.
+- A rest counts as replaced since a call even if it was entered just as the call had left it, so a strike leaves it there.
 - Members and their past rests are never removed, and a call leaves the log only by being struck.

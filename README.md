@@ -52,7 +52,7 @@ A member can have any number of rests. A rest's *stretch* runs from the start th
 | `withdraw_rest(name, start, now)` | Removes the rest that has that present start, with its whole stretch, as if it had never been entered. It's refused if the stretch has begun by `now`, its first minute included. |
 | `place_call(name, at)` | Records a call, restarts each rest that it's inside, and returns a `PlacedCall`. A restarted rest may run into later ones, which don't move. Do this before you ring. |
 | `settle(take call, outcome)` | Ends the call, and reports whether it was in rest and an earliest duty time, as things now stand. After a call in rest, that's the first minute from the call's that's in no stretch. After any other call, it's `earliest_duty(name)`. |
-| `strike_call(name, at)` | Takes their last logged call, which has to be at that minute, out of the log and returns it. They're then as if it had never been placed. It's refused while the call is open, or a rest is later because of it. |
+| `strike_call(name, at)` | Takes their last logged call, which has to be at that minute, out of the log and returns it. They're then as if it had never been placed. Each rest that it moved goes back to its start just before the call, begun or not, unless it has been replaced since. It's refused while the call is open. |
 | `earliest_duty(name)` | Returns the end of their latest rest, however far ahead that is, or none if they have no rest. |
 | `next_duty_time(name, from, length)` | Returns the first start, at or after `from`, at which a duty of that length overlaps no stretch. It may end just as a rest starts, and `from` may be in the past. |
 | `next_call_time(name, from)` | Returns the first minute, from `from` and their last call on, that's in no stretch. |
@@ -64,7 +64,7 @@ A member can have any number of rests. A rest's *stretch* runs from the start th
 - The methods that take a name fail with a `Refusal`, such as `:unknown_member`, and then change nothing.
 - A rest restarts when the call is placed, and not when it's settled.
 - **Enter each member's calls in time order.** A call, a rest or a withdrawal that's dated before their last call is refused with `:out_of_order(earliest)`. So is a call or a rest that's dated in a stretch, at a minute that no rest protects any more. A refused call restarts nothing, so one that's entered late never counts.
-- **Check a call's time before you enter it.** One that's dated far ahead by mistake blocks that member's calls, rests and withdrawals until it's struck, and one that restarts a rest is harder to put right. See below.
+- **Check a call's time before you enter it.** One that's dated far ahead by mistake blocks that member's calls, rests and withdrawals until it's struck, and one that lands in a rest restarts it. See below.
 - **Give a withdrawal the real time.** `now` isn't recorded, and is only checked against their last logged call, so too early a minute can withdraw a rest that's under way.
 - **The package keeps no duties.** A duty that fitted may not fit after a call or a new rest, so ask again.
 - If a member's stretches run unbroken from a call in rest to the largest Int, no duty fits after it. Its report then gives the largest Int, which is the last minute that can be counted.
@@ -74,16 +74,17 @@ A member can have any number of rests. A rest's *stretch* runs from the start th
 - Millions of rests are fine if they're entered in time order, with gaps between them. Entering or withdrawing a rest takes time in proportion to those listed after it, and finding a free minute or a duty in proportion to the rests that it has to pass.
 
 ## Putting a mistyped call right
-1. Settle the call, with any outcome. Until then, a strike is refused with `:call_not_settled`.
-2. Call `strike_call(name, at)` with the minute as it was typed, and keep the call that it returns, since the roster keeps no note of it. Only the last call logged can go, even if several share a minute, and any other minute is refused with `:no_such_call`. To reach an earlier call, strike the later ones first.
-3. Enter the call at its real minute, along with anything that it kept out, and any later calls that you struck. Rests that were entered or withdrawn in the meantime stay so.
+The steps are the same wherever the call landed, and whatever it restarted.
 
-**A strike never changes a rest,** so that it can't take away rest that a member is owed. If the call moved a rest, the strike is refused with `:call_restarted_rest`. Where a mistyped call has landed in a planned rest:
-1. Enter that rest again as `rests` now lists it, starting at the call's minute. The later start is then the office's doing, and not the call's. If the rest has run into later ones, withdraw those first, with the call's minute as `now`.
-2. Strike the call.
-3. Withdraw the rest, with the real time as `now`, and enter the rests as they were planned. If it has really begun, it can't be withdrawn, and keeps its later start.
+1. Settle the mistyped call and any that were logged after it. A strike of an open call is refused with `:call_not_settled`.
+2. Strike the member's calls from the last one back, until the mistyped call has gone and none is left that's later than its real minute. Give `strike_call(name, at)` each minute as it was logged, or it's refused with `:no_such_call`. Keep the calls that it returns, since the roster keeps no note of them.
+3. In time order, enter the call at its real minute, the other calls that you struck, and anything that the mistype kept out. Settle each call with its own outcome.
 
-A call can never be struck if it moved two rests at once, or if the rest that it moved was next replaced by one that starts at or after its old end. Nor can the calls before it.
+Don't withdraw or replace any rest to do this. Rests that were entered, replaced or withdrawn in the meantime stay so.
+
+**A strike is taken on trust.** The roster can't tell a real call from a mistyped one, so striking a real call takes away rest that the member is owed, until that call is entered again. Give out no duties or call times for them between steps 2 and 3.
+
+**A replaced rest still closes the minutes that it gave up.** If the office has put a rest back past a call's minute, step 3 refuses that call with `:out_of_order`, even if it was logged before. The rest already ends later than the call would make it, but the log won't show the call. So before you strike a real call that was in rest, check whether that rest has since been replaced.
 
 ## What's proved
 These hold for every time, every minimum and any number of rests:

@@ -44,7 +44,6 @@ pub type Refusal =
   | rest_has_begun
   | no_such_call
   | call_not_settled
-  | call_restarted_rest
 
 Refusal is Shown {
   fn text(self) -> Text {
@@ -65,7 +64,6 @@ Refusal is Shown {
       :rest_has_begun => "a rest can only be withdrawn before the start that it was first given"
       :no_such_call => "that member has no calls, or their last one is at another minute"
       :call_not_settled => "a call can only be struck once it has been settled"
-      :call_restarted_rest => "a call can't be struck while a rest is later because of it"
     }
   }
 }
@@ -84,6 +82,10 @@ type Member {
   claim every entry in @schedule.entries {
     every call in @calls { call.at <= entry.rest.start or call.at >= entry.end() }
   }
+  // A rest only starts later than it was entered because of a call that's still in the log.
+  claim every entry in @schedule.entries {
+    entry.rest.start == entry.entered_start or any call in @calls { call.at == entry.rest.start }
+  }
 
 // Returns the first minute, at or after `from`, at which a call or a rest can be added. One that's
 // before the last call could change whether that was in rest, after it has been reported. A call
@@ -99,26 +101,27 @@ fn Member.first_in_order(self, from: Minute) -> Minute {
 pub unique type Roster { members: Map<Text, Member> }
   claim every pub method {
     every name, before in old @members {
-      @members.get(name) is some(after)
-        and after.keeps_begun_rests_of(before, before.last_call)
-        and after.keeps_free_minutes_of(before)
+      @members.get(name) is some(after) and after.keeps_free_minutes_of(before)
     }
   }
   claim every pub method except [strike_call] {
     every name, before in old @members {
-      @members.get(name) is some(after) and after.keeps_calls_of(before)
+      @members.get(name) is some(after)
+        and after.keeps_calls_of(before)
+        and after.keeps_begun_rests_of(before, before.last_call)
     }
   }
   claim every pub method except [withdraw_rest] {
     every name, before in old @members {
-      @members.get(name) is some(after)
-        and after.keeps_rests_of(before)
-        and after.keeps_stretches_of(before)
+      @members.get(name) is some(after) and after.keeps_entered_rests_of(before)
     }
   }
   claim every pub method except [withdraw_rest, strike_call] {
     every name, before in old @members {
-      @members.get(name) is some(after) and after.keeps_protection_of(before)
+      @members.get(name) is some(after)
+        and after.keeps_rests_of(before)
+        and after.keeps_stretches_of(before)
+        and after.keeps_protection_of(before)
     }
   }
 
@@ -311,15 +314,14 @@ pub fn Roster.settle(edit self, take call: PlacedCall, outcome: Outcome) -> Repo
 }
 
 // Takes the member's last call, which has to be at minute `at`, out of their log and returns it.
-// They're then as if it had never been placed. A strike never changes a rest, so it's refused where
-// that would take undoing a restart.
+// They're then as if it had never been placed. Each rest that it moved goes back, begun or not,
+// unless it has been replaced since. Striking a real call takes away rest that the member is owed.
 pub fn Roster.strike_call(edit self, name: Str, at: Minute) -> Call fails Refusal {
   claim succeeds == ((old @members).get(name) is some(member) and member.allows_strike(at))
   claim if succeeds and (old @members).get(name) is some(before) {
     result.at == at
       and before.calls == @members[name].calls + [result]
-      and @members[name]
-        == Member { ..before, calls: @members[name].calls, last_call: @members[name].last_call }
+      and @members[name].schedule.is_undoing_of(before.schedule, at, @members[name].last_call)
   }
 
   // The reason that's given for a refusal is true.
@@ -338,11 +340,9 @@ pub fn Roster.strike_call(edit self, name: Str, at: Minute) -> Call fails Refusa
   call = member.calls.last() else fail :no_such_call
   if call.at != at { fail :no_such_call }
   if call.outcome is none { fail :call_not_settled }
-  index = member.calls.size - 1
-  previous_call = member.calls[..index].last()?.at else Int.min_value()
-  if member.schedule.is_moved_by_call(at, previous_call) { fail :call_restarted_rest }
-  member.calls.truncate(index)
-  member.last_call = previous_call
+  member.calls.truncate(member.calls.size - 1)
+  member.last_call = member.calls.last()?.at else Int.min_value()
+  member.schedule.undo_restart(at, previous_call: member.last_call)
   call
 }
 
@@ -455,17 +455,8 @@ spec fn Member.allows_withdrawal(self, start: Minute, now: Minute) -> Bool {
     and any entry in @schedule.entries { entry.rest.start == start and now < entry.first_start }
 }
 
-// A rest is later than it would have been without the last call.
-spec fn Member.has_restart_by_last_call(self) -> Bool {
-  @calls.count(call => call.at == @last_call) == 1
-    and any entry in @schedule.entries { entry.entered_start < entry.rest.start == @last_call }
-}
-
 spec fn Member.allows_strike(self, at: Minute) -> Bool {
-  @calls.last() is some(call)
-    and call.at == at
-    and call.outcome is not none
-    and not @has_restart_by_last_call()
+  @calls.last() is some(call) and call.at == at and call.outcome is not none
 }
 
 spec fn Member.has_reason_to_refuse_rest(
@@ -526,7 +517,6 @@ spec fn Member.has_reason_to_refuse_strike(self, reason: Refusal, at: Minute) ->
   match reason {
     :no_such_call => call.at != at
     :call_not_settled => call.at == at and call.outcome is none
-    :call_restarted_rest => call.at == at and @has_restart_by_last_call()
     else => false
   }
 }
@@ -552,6 +542,11 @@ spec fn Member.keeps_begun_rests_of(self, before: Member, now: Minute) -> Bool {
   every was in before.schedule.entries {
     if was.first_start <= now { @schedule.keeps(was) }
   }
+}
+
+// No rest has gone, or is earlier or shorter than the office had entered it.
+spec fn Member.keeps_entered_rests_of(self, before: Member) -> Bool {
+  every was in before.schedule.entries { @schedule.keeps_as_entered(was) }
 }
 
 // A minute that was in a stretch still is.
@@ -612,14 +607,6 @@ internal spec fn Roster.has_logged(self, name: Str, index: Int, at: Minute) -> B
 
 internal spec fn Roster.has_call_since(self, name: Str, at: Minute) -> Bool {
   @members.get(name) is some(member) and member.last_call >= at
-}
-
-internal spec fn Roster.would_move_rest(self, name: Str, at: Minute) -> Bool {
-  @members.get(name) is some(member) and member.schedule.entries.any(entry => entry.is_moved_by(at))
-}
-
-internal spec fn Roster.can_strike(self, name: Str, at: Minute) -> Bool {
-  @members.get(name) is some(member) and member.allows_strike(at)
 }
 
 // The member has the same rests, stretches and calls in both, so the same minutes are in order.

@@ -89,9 +89,8 @@ test "a refused strike changes nothing, and an accepted one leaves no trace" {
   var roster = sample_roster()
   _ = roster.call("ada", at: 1200)
   before = copy roster.members
-  expect roster.strike_call("ada", at: 1200) fails :call_restarted_rest
   expect roster.strike_call(each("ada", "ben"), at: 1201) fails :no_such_call
-  (name, at) = each(("ada", 170_000), ("ben", 1200))
+  (name, at) = each(("ada", 1200), ("ada", 1500), ("ada", 170_000), ("ben", 1200))
   _ = roster.call(name, at)
   _ = roster.strike_call(name, at)
   expect roster.members == before
@@ -131,7 +130,6 @@ test message_of {
   :rest_has_begun         => "a rest can only be withdrawn before the start that it was first given"
   :no_such_call           => "that member has no calls, or their last one is at another minute"
   :call_not_settled       => "a call can only be struck once it has been settled"
-  :call_restarted_rest    => "a call can't be struck while a rest is later because of it"
 }
 
 test "a shorter rest's message gives the end and the minimum of the rest that the member has" {

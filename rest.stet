@@ -40,3 +40,10 @@ internal fn Rest.after_call(self, at: Minute) -> Rest? {
 
   if @protects(at) { Rest.of(at, @minimum) } else { self }
 }
+
+// Returns a rest of the same minimum, from a start that's no later.
+internal fn Rest.moved_back_to(self, start: Minute) -> Rest {
+  proved require start <= @start
+
+  Rest { start, minimum: @minimum }
+}

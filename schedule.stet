@@ -85,7 +85,7 @@ internal fn Schedule.insert(edit self, index: Size, rest: Rest) {
   reach = if index == 0 { rest.end() } else { @reach[index - 1] }
   @entries.insert(index, Entry.new(rest))
   @reach.insert(index, reach)
-  extend_reach(edit @reach, @entries, index, index + 1)
+  update_reach(edit @reach, @entries, index, index + 1)
 }
 
 // Puts a rest in place of one that starts no later. The stretch keeps its first minute.
@@ -99,7 +99,7 @@ internal fn Schedule.replace(edit self, index: Size, rest: Rest) {
   })
 
   @entries[index] = Entry { ..@entries[index], entered_start: rest.start, rest }
-  extend_reach(edit @reach, @entries, index, index + 1)
+  update_reach(edit @reach, @entries, index, index + 1)
 }
 
 internal fn Schedule.remove(edit self, index: Size) {
@@ -135,24 +135,32 @@ internal fn Schedule.restart(edit self, at: Minute) -> Bool? {
     @entries[index] = Entry { ..@entries[index], rest }
   }
 
-  extend_reach(edit @reach, @entries, low, high)
+  update_reach(edit @reach, @entries, low, high)
   was_in_rest
 }
 
-// Says whether the last call, at `at`, has left a rest later than it would have been.
-internal fn Schedule.is_moved_by_call(self, at: Minute, previous_call: Minute) -> Bool {
-  claim result == any entry in @entries {
-    entry.rest.start == at and max(entry.entered_start, previous_call) < at
-  }
+// Undoes the restarts of the last call, which was at `at`. No call is ever in the middle of a rest,
+// so a rest that this one moved had started at the previous call, or as entered if that's later. A
+// rest that has been entered since the call starts as entered, and so stays.
+internal fn Schedule.undo_restart(edit self, at: Minute, previous_call: Minute) {
+  proved require previous_call <= at
+
+  claim @is_undoing_of(old self, at, previous_call)
 
   (low, high) = @near(at, at)
-  @entries[low..high].any(
-    entry => entry.rest.start == at and max(entry.entered_start, previous_call) < at
-  )
+  for index in low..high {
+    entry = @entries[index]
+    if entry.rest.start != at { continue }
+    rest = entry.rest.moved_back_to(max(entry.entered_start, previous_call))
+    @entries[index] = Entry { ..entry, rest }
+  }
+
+  update_reach(edit @reach, @entries, low, high)
 }
 
-// Brings `reach` up to date after the rests from `low` up to `high` have changed.
-fn extend_reach(edit reach: [Minute], entries: [Entry], low: Size, high: Size) {
+// Brings `reach` up to date after the rests from `low` up to `high` have changed. It comes down
+// when they end sooner, or searches would go on visiting rests that a struck call had run past.
+fn update_reach(edit reach: [Minute], entries: [Entry], low: Size, high: Size) {
   proved require low <= reach.size == entries.size and reach.is_sorted()
   proved require every index, entry in entries {
     low <= index < high or entry.rest.end() <= reach[index]
@@ -161,17 +169,14 @@ fn extend_reach(edit reach: [Minute], entries: [Entry], low: Size, high: Size) {
   claim reach.is_sorted()
   claim every index, entry in entries { entry.rest.end() <= reach[index] }
 
-  var end = Int.min_value()
+  var end = reach[..low].last() else Int.min_value()
   for index in low..entries.size {
     // The part that is done is in order, and the rest is untouched, so the loop can stop early.
     invariant reach[..index].is_sorted() and reach[index..] == (old reach)[index..]
-    invariant every done in 0..index {
-      entries[done].rest.end() <= reach[done]
-        and reach[done] <= if done < low { (old reach)[done] } else { end }
-    }
+    invariant every done in 0..index { entries[done].rest.end() <= reach[done] <= end }
 
-    if index >= high and reach[index] >= end { break }
-    end = max(end, max(reach[index], entries[index].rest.end()))
+    end = max(end, entries[index].rest.end())
+    if index >= high and reach[index] == end { break }
     reach[index] = end
   }
 }
@@ -273,8 +278,6 @@ internal spec fn Entry.is_entered_over(self, start: Int, end: Int) -> Bool {
 
 internal spec fn Entry.protects(self, at: Int) -> Bool { @rest.start <= at < @end() }
 
-internal spec fn Entry.is_moved_by(self, at: Int) -> Bool { @rest.start < at < @end() }
-
 internal spec fn Schedule.protects(self, at: Int) -> Bool {
   any entry in @entries { entry.protects(at) }
 }
@@ -310,6 +313,23 @@ internal spec fn Schedule.is_restart_of(self, before: Schedule, at: Int) -> Bool
       and @entries[index].entered_start == was.entered_start
       and @entries[index].rest.minimum == was.rest.minimum
       and @entries[index].rest.start == if was.protects(at) { at } else { was.rest.start }
+  }
+}
+
+// Each rest that started at the minute now starts as entered or at the previous call, whichever is
+// later. No other has moved.
+internal spec fn Schedule.is_undoing_of(
+  self,
+  before: Schedule,
+  at: Int,
+  previous_call: Int,
+) -> Bool {
+  @entries.size == before.entries.size and every index, was in before.entries {
+    @entries[index].first_start == was.first_start
+      and @entries[index].entered_start == was.entered_start
+      and @entries[index].rest.minimum == was.rest.minimum
+      and @entries[index].rest.start
+        == if was.rest.start == at { max(was.entered_start, previous_call) } else { was.rest.start }
   }
 }
 
@@ -362,6 +382,15 @@ internal spec fn Schedule.keeps(self, was: Entry) -> Bool {
   any entry in @entries {
     entry.first_start == was.first_start
       and entry.rest.start >= was.rest.start
+      and entry.rest.minimum >= was.rest.minimum
+  }
+}
+
+// The rest is still there, and is no earlier and no shorter than the office last entered it.
+internal spec fn Schedule.keeps_as_entered(self, was: Entry) -> Bool {
+  any entry in @entries {
+    entry.first_start == was.first_start
+      and entry.entered_start >= was.entered_start
       and entry.rest.minimum >= was.rest.minimum
   }
 }

@@ -70,6 +70,14 @@ test "a restart moves each rest that protects the minute, and no other" {
   expect schedule.reach == [10, 2350, 2350, 3600]
 }
 
+test "undoing a restart lets searches skip the rests that it had run past" {
+  var schedule = schedule_of([(1000, 600), (1700, 10), (1800, 10), (3000, 600)])
+  _ = schedule.restart(1500)
+  expect schedule.reach == [2100, 2100, 2100, 3600]
+  schedule.undo_restart(1500, previous_call: 0)
+  expect schedule.reach == [1600, 1710, 1810, 3600]
+}
+
 test "the first open minute can be in a rest that lies inside another's stretch" {
   var schedule = schedule_of([(1000, 600), (1700, 100)])
   schedule.replace(0, rest_of(1500, 600))

@@ -128,6 +128,21 @@ test "when a strike races two dispatchers, it takes just the mistyped call, once
   }
 }
 
+test "when a strike races a real call, the rest is left as only the real call would leave it" {
+  var roster = Roster.new()
+  roster.add_member("ada")
+  roster.start_rest("ada", start: 169_900, minimum: 600)
+
+  with Office = take roster {
+    simulate(() => {
+      (struck, _, real) =
+        tasks.all(() => strike(), () => dispatch_at(170_000), () => dispatch_at(169_950))
+      expect struck == Call { at: 170_000, was_in_rest: true, outcome: :accepted }
+      expect Office.earliest_duty("ada") == if real is none { 170_500 } else { 170_550 }
+    })
+  }
+}
+
 test "a shared roster passes its refusals on" {
   with Office = Roster.new() {
     expect Office.calls("ada") fails :unknown_member

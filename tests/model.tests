@@ -28,7 +28,6 @@ type Answer =
   | begun
   | no_call
   | open
-  | restarted
   | struck(Call)
 
 fn answer_of(refusal: Refusal) -> Answer {
@@ -42,7 +41,6 @@ fn answer_of(refusal: Refusal) -> Answer {
     :rest_has_begun => :begun
     :no_such_call => :no_call
     :call_not_settled => :open
-    :call_restarted_rest => :restarted
     else => panic("no step should be refused with: {refusal}")
   }
 }

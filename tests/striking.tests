@@ -114,16 +114,15 @@ test "an open call can still be settled after a later one has been struck" {
   expect roster.calls("ada") == [Call { at: 500, was_in_rest: false, outcome: :declined }]
 }
 
-// See the open questions in NOTES.md.
-test "a strike can't take back the rest that a call has earned" {
+test "a strike takes back the rest that its call had added" {
   var roster = roster_with([(1000, 600)])
   at = each(1001, 1200, 1599)
   _ = call(edit roster, at)
-  expect roster.strike_call("ada", at) fails :call_restarted_rest
-  expect listed(roster) == [(at, 600)] and roster.calls("ada").size == 1
+  _ = roster.strike_call("ada", at)
+  expect listed(roster) == [(1000, 600)] and roster.calls("ada").is_empty()
 }
 
-test "a call in a rest's first minute moved nothing, so it can be struck" {
+test "a call in a rest's first minute moved nothing, so nor does its strike" {
   var roster = roster_with([(1000, 600), (1030, 600)])
   _ = call(edit roster, at: 1030)
   expect roster.strike_call("ada", at: 1030).was_in_rest
@@ -131,15 +130,16 @@ test "a call in a rest's first minute moved nothing, so it can be struck" {
   expect roster.next_call_time("ada", from: 0) == 0
 }
 
-test "of two calls at one minute in a rest, only the second can be struck" {
+test "of two calls at one minute in a rest, the first keeps the restart until it's struck too" {
   var roster = roster_with([(1000, 600)])
   for _ in 0..2 { _ = call(edit roster, at: 1200) }
-  _ = roster.strike_call("ada", at: 1200)
-  expect roster.strike_call("ada", at: 1200) fails :call_restarted_rest
-  expect listed(roster) == [(1200, 600)]
+  for start in [1200, 1000] {
+    _ = roster.strike_call("ada", at: 1200)
+    expect listed(roster) == [(start, 600)]
+  }
 }
 
-test "a restart can be struck once the office has put that rest back from inside its old minutes" {
+test "a strike leaves a rest that the office has put back, even to where the call had left it" {
   var roster = roster_with([(1000, 600)])
   _ = call(edit roster, at: 1200)
   start = each(1200, 1599)
@@ -151,46 +151,55 @@ test "a restart can be struck once the office has put that rest back from inside
   expect roster.next_call_time("ada", from: 999) == 999
 }
 
-test "a restart can't be struck if a later rest only replaced it because of the call" {
+test "a rest that only overlapped what the call had added stays beside the one that goes back" {
   var roster = roster_with([(1000, 600)])
   _ = call(edit roster, at: 1200)
-  roster.start_rest("ada", start: each(1600, 1799, 1800), minimum: 600)
-  expect roster.strike_call("ada", at: 1200) fails :call_restarted_rest
+  start = each(1600, 1799, 1800)
+  roster.start_rest("ada", start, 600)
+  _ = roster.strike_call("ada", at: 1200)
+  expect listed(roster) == [(1000, 600), (start, 600)]
 }
 
-test "a rest that's put back frees each restart, and one that's added frees none" {
+test "a rest that's put back stays so, however many of its restarts are struck" {
   var roster = roster_with([(1000, 600)])
   for at in [1200, 1500] { _ = call(edit roster, at) }
   start = each(1599, 1600)
   roster.start_rest("ada", start, 600)
-  if start == 1599 {
-    for at in [1500, 1200] { _ = roster.strike_call("ada", at) }
-  } else {
-    expect roster.strike_call("ada", at: 1500) fails :call_restarted_rest
-  }
+  for at in [1500, 1200] { _ = roster.strike_call("ada", at) }
+  expect listed(roster) == if start == 1599 { [(1599, 600)] } else { [(1000, 600), (1600, 600)] }
 }
 
-test "a call that moved two rests can't be struck, though the longer has been put back" {
+test "a call that moved two rests can be struck, whatever was entered after them" {
   var roster = roster_with([(1000, 600), (1700, 100)])
   for at in [1500, 1750] { _ = call(edit roster, at) }
   roster.start_rest("ada", 1850, 600)
-  expect roster.strike_call("ada", at: 1750) fails :call_restarted_rest
+  _ = roster.strike_call("ada", at: 1750)
+  expect listed(roster) == [(1500, 600), (1700, 100), (1850, 600)]
 }
 
-// README.md gives these steps.
+test "of two rests that a call moved, only the one that was replaced stays later" {
+  var roster = roster_with([(1000, 600), (1700, 100)])
+  for at in [1500, 1750] { _ = call(edit roster, at) }
+  roster.start_rest("ada", 1750, 100)
+  _ = roster.strike_call("ada", at: 1750)
+  expect listed(roster) == [(1500, 600), (1750, 100)]
+}
+
 test "a mistyped call that lands in a planned rest can be put right" {
   var roster = roster_with([(1000, 600), (169_900, 600), (170_550, 60)])
   _ = call(edit roster, at: 170_000)
-  expect roster.strike_call("ada", at: 170_000) fails :call_restarted_rest
   expect roster.start_rest("ada", 170_000, 600) fails :overlaps_several_rests
-  roster.withdraw_rest("ada", start: 170_550, now: 170_000)
-  roster.start_rest("ada", 170_000, 600)
   _ = roster.strike_call("ada", at: 170_000)
-  roster.withdraw_rest("ada", start: 170_000, now: 1700)
-  roster.start_rest("ada", 169_900, 600)
-  roster.start_rest("ada", 170_550, 60)
   expect listed(roster) == [(1000, 600), (169_900, 600), (170_550, 60)]
   expect not call(edit roster, at: 1700).was_in_rest
+}
+
+test "a restart is undone at either end of the minutes that can be counted" {
+  start = each(Int.min_value(), Int.max_value() - 1199)
+  var roster = roster_with([(start, 600)])
+  _ = call(edit roster, at: start + 599)
+  _ = roster.strike_call("ada", at: start + 599)
+  expect listed(roster) == [(start, 600)]
 }
 
 test "putting a call right keeps the rest that it had run into" {
@@ -244,6 +253,17 @@ test "a rest that was replaced after the struck call stays as entered" {
   _ = roster.strike_call("ada", at: 1500)
   expect listed(roster) == [(1599, 600)]
   expect call(edit roster, at: 1200) fails :out_of_order(1599)
+}
+
+// README.md warns of this, and NOTES.md asks about it.
+test "a struck call can't be entered again at a minute that a replacement has since given up" {
+  var roster = roster_with([(1000, 600)])
+  for at in [70, 1200] { _ = call(edit roster, at) }
+  roster.start_rest("ada", 1300, 600)
+  for at in [1200, 70] { _ = roster.strike_call("ada", at) }
+  _ = call(edit roster, at: 700)
+  expect call(edit roster, at: 1200) fails :out_of_order(1300)
+  expect roster.earliest_duty("ada") == 1900
 }
 
 test "a rest that was added after the struck call stays, and the restarted one goes back" {
