@@ -177,6 +177,53 @@ fn Model.strike(edit self, at: Int) -> Answer {
   :struck(call)
 }
 
+// Says whether the member would be refused such a rest.
+fn Model.refuses_rest(self, start: Int, minimum: Int) -> Bool {
+  var trial = copy self
+  trial.rest(start, minimum) != :allowed
+}
+
+// Says whether what a refusal's text says is so. Each wording is taken at its word, with # for its
+// numbers, and one that isn't listed fails until somebody has written down what it means.
+fn Model.bears_out(self, text: Str, step: Step) -> Bool {
+  numbers = text.split_in(ascii_set(" ,")).filter_map(word => word.to_int())
+  wording =
+    text.words().map(word => if word.trim_suffix(",").to_int() is none { word } else { "#" })
+  said = wording.join(" ")
+  times = minutes_from(-5, 36)
+  match step {
+    :rest(_, _, minimum) if said == "a minimum rest has to be at least one minute" => minimum < 1
+    :rest(_, _, _) if said == "a new rest can't start before minute # or end before minute #" =>
+      times.all(start => start >= numbers[0] or @refuses_rest(start, 1))
+    :rest(_, _, _) if said == "a new rest that starts before minute # needs at least # minutes" =>
+      times.all(start => start >= numbers[0] or @refuses_rest(start, numbers[1] - 1))
+    :rest(_, _, _) if said == "a new rest can't overlap more than one of that member's rests" =>
+      times.all(
+        start => @rests.count(rest => rest.protected.has(start)) < 2 or @refuses_rest(start, 12)
+      )
+    :rest(_, _, _) | :place(_, _) if said == "that member's record is closed until minute #" =>
+      times.all(at => at >= numbers[0] or not @is_in_order(at))
+    :withdraw(_, _, _) if said == "that member's record is closed until minute #" =>
+      @calls.last()?.at == numbers[0]
+    :withdraw(_, start, _) if said == "that member has no rest that starts at that minute" =>
+      @rests.all(rest => rest.protected[0] != @minute_of(start))
+    :withdraw(_, start, now)
+      if said == "a rest can only be withdrawn before the start that it was first given" =>
+        @rests.any(rest => rest.protected[0] == @minute_of(start) and rest.entered[0] <= now)
+    :strike(_, at) if said == "that member has no calls, or their last one is at another minute" =>
+      @calls.is_empty() or (at is some(minute) and @calls.last()?.at != minute)
+    :strike(_, _) if said == "a call can only be struck once it has been settled" =>
+      @calls.last() is some(call) and call.outcome is none
+    :duty(_, _, length) if said == "a duty has to be at least one minute long" => length < 1
+    else => false
+  }
+}
+
+fn Model.checked_answer(self, refusal: Refusal, step: Step) -> Answer {
+  expect @bears_out("{refusal}", step)
+  answer_of(refusal)
+}
+
 type Ringing { call: PlacedCall, name: Name, index: Size }
 
 fn settle(edit roster: Roster, edit models: [Model], take ringing: Ringing, outcome: Outcome) {
@@ -217,7 +264,7 @@ fn compare(steps: [Step]) {
           roster.start_rest(name.name, start, minimum)
           Answer.allowed
         } catch refusal {
-          answer_of(refusal)
+          models[Int(name)].checked_answer(refusal, step)
         }
 
         expect answer == models[Int(name)].rest(start, minimum)
@@ -228,7 +275,7 @@ fn compare(steps: [Step]) {
           roster.withdraw_rest(name.name, start, now)
           Answer.allowed
         } catch refusal {
-          answer_of(refusal)
+          models[Int(name)].checked_answer(refusal, step)
         }
 
         expect answer == models[Int(name)].withdraw(start, now)
@@ -237,7 +284,7 @@ fn compare(steps: [Step]) {
         index = models[Int(name)].calls.size
         expected = models[Int(name)].place(at)
         call = roster.place_call(name.name, at) catch refusal {
-          expect answer_of(refusal) == expected
+          expect models[Int(name)].checked_answer(refusal, step) == expected
           continue
         }
 
@@ -247,7 +294,7 @@ fn compare(steps: [Step]) {
       :strike(name, minute) => {
         at = minute else models[Int(name)].calls.last()?.at else 0
         answer = Answer.struck(roster.strike_call(name.name, at)) catch refusal {
-          answer_of(refusal)
+          models[Int(name)].checked_answer(refusal, step)
         }
 
         expect answer == models[Int(name)].strike(at)
@@ -258,6 +305,7 @@ fn compare(steps: [Step]) {
       :duty(name, from, length) => {
         start: Int? = roster.next_duty_time(name.name, from, length) catch refusal {
           expect refusal is :length_not_positive
+          expect models[Int(name)].bears_out("{refusal}", step)
           none
         }
 
