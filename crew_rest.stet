@@ -51,13 +51,12 @@ Refusal is Shown {
       :unknown_member => "that member isn't on the roster"
       :already_a_member => "that member is already on the roster"
       :minimum_not_positive => "a minimum rest has to be at least one minute"
-      :would_move_rest_earlier(rest) =>
-        "a new rest can't start before minute {rest.start} or end before minute {rest.end()}"
-      :would_shorten_rest(rest) =>
-        "a new rest that starts before minute {rest.end()} needs at least {rest.minimum} minutes"
-      :out_of_order(earliest) => "that member's record is closed until minute {earliest}"
+      :would_move_rest_earlier(rest) => "{replacing(rest)}, but starts or ends earlier"
+      :would_shorten_rest(rest) => "{replacing(rest)}, but is shorter than {rest.minimum} minutes"
+      :out_of_order(earliest) => "that minute is out of order, and the next in order is {earliest}"
       :time_out_of_range => "the rest would end after the last minute that can be counted"
-      :overlaps_several_rests => "a new rest can't overlap more than one of that member's rests"
+      :overlaps_several_rests =>
+        "a new rest can't overlap the entered minutes of more than one of that member's rests"
       :length_not_positive => "a duty has to be at least one minute long"
       :duty_out_of_range => "the duty would end after the last minute that can be counted"
       :no_such_rest => "that member has no rest that starts at that minute"
@@ -66,6 +65,10 @@ Refusal is Shown {
       :call_not_settled => "a call can only be struck once it has been settled"
     }
   }
+}
+
+fn replacing(rest: Rest) -> Text {
+  "the new rest would replace the one from {rest.start} to {rest.end()}"
 }
 
 type Member {

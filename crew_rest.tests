@@ -112,7 +112,8 @@ test "a refused rest's message gives the start and the end of the rest that the 
     "{e}"
   }
 
-  expect message == "a new rest can't start before minute 1000 or end before minute 1600"
+  expect message
+    == "the new rest would replace the one from 1000 to 1600, but starts or ends earlier"
 }
 
 fn message_of(refusal: Refusal) -> Text { "{refusal}" }
@@ -121,9 +122,9 @@ test message_of {
   :unknown_member         => "that member isn't on the roster"
   :already_a_member       => "that member is already on the roster"
   :minimum_not_positive   => "a minimum rest has to be at least one minute"
-  :out_of_order(1650)     => "that member's record is closed until minute 1650"
+  :out_of_order(1650)     => "that minute is out of order, and the next in order is 1650"
   :time_out_of_range      => "the rest would end after the last minute that can be counted"
-  :overlaps_several_rests => "a new rest can't overlap more than one of that member's rests"
+  :overlaps_several_rests => "a new rest can't overlap the entered minutes of more than one of that member's rests"
   :length_not_positive    => "a duty has to be at least one minute long"
   :duty_out_of_range      => "the duty would end after the last minute that can be counted"
   :no_such_rest           => "that member has no rest that starts at that minute"
@@ -132,10 +133,10 @@ test message_of {
   :call_not_settled       => "a call can only be struck once it has been settled"
 }
 
-test "a shorter rest's message gives the end and the minimum of the rest that the member has" {
+test "a shorter rest's message gives the start, end and minimum of the rest that the member has" {
   rest = sample_roster().rest("ada") else panic("Ada has a rest")
   expect message_of(:would_shorten_rest(rest))
-    == "a new rest that starts before minute 1600 needs at least 600 minutes"
+    == "the new rest would replace the one from 1000 to 1600, but is shorter than 600 minutes"
 }
 
 test "a call can only end as accepted, declined or timed out" {

@@ -177,10 +177,12 @@ fn Model.strike(edit self, at: Int) -> Answer {
   :struck(call)
 }
 
-// Says whether the member would be refused such a rest.
-fn Model.refuses_rest(self, start: Int, minimum: Int) -> Bool {
-  var trial = copy self
-  trial.rest(start, minimum) != :allowed
+fn Model.entered_over(self, start: Int, minimum: Int) -> List<Planned> {
+  @rests.filter(rest => rest.entered.any(minute => start <= minute < start + minimum))
+}
+
+fn Model.would_replace(self, start: Int, minimum: Int, from: Int, to: Int) -> Bool {
+  @entered_over(start, minimum).map(rest => rest.protected) == [minutes_from(from, to - from)]
 }
 
 // Says whether what a refusal's text says is so. Each wording is taken at its word, with # for its
@@ -189,32 +191,37 @@ fn Model.bears_out(self, text: Str, step: Step) -> Bool {
   numbers = text.split_in(ascii_set(" ,")).filter_map(word => word.to_int())
   wording =
     text.words().map(word => if word.trim_suffix(",").to_int() is none { word } else { "#" })
-  said = wording.join(" ")
-  times = minutes_from(-5, 36)
-  match step {
-    :rest(_, _, minimum) if said == "a minimum rest has to be at least one minute" => minimum < 1
-    :rest(_, _, _) if said == "a new rest can't start before minute # or end before minute #" =>
-      times.all(start => start >= numbers[0] or @refuses_rest(start, 1))
-    :rest(_, _, _) if said == "a new rest that starts before minute # needs at least # minutes" =>
-      times.all(start => start >= numbers[0] or @refuses_rest(start, numbers[1] - 1))
-    :rest(_, _, _) if said == "a new rest can't overlap more than one of that member's rests" =>
-      times.all(
-        start => @rests.count(rest => rest.protected.has(start)) < 2 or @refuses_rest(start, 12)
-      )
-    :rest(_, _, _) | :place(_, _) if said == "that member's record is closed until minute #" =>
-      times.all(at => at >= numbers[0] or not @is_in_order(at))
-    :withdraw(_, _, _) if said == "that member's record is closed until minute #" =>
-      @calls.last()?.at == numbers[0]
-    :withdraw(_, start, _) if said == "that member has no rest that starts at that minute" =>
+  match (step, wording.join(" ")) {
+    (:rest(_, _, minimum), "a minimum rest has to be at least one minute") => minimum < 1
+    (
+      :rest(_, start, minimum),
+      "the new rest would replace the one from # to # but starts or ends earlier",
+    ) => @would_replace(start, minimum, from: numbers[0], to: numbers[1])
+      and (start < numbers[0] or start + minimum < numbers[1])
+    (
+      :rest(_, start, minimum),
+      "the new rest would replace the one from # to # but is shorter than # minutes",
+    ) => @would_replace(start, minimum, from: numbers[0], to: numbers[1])
+      and minimum < numbers[2] == numbers[1] - numbers[0]
+    (
+      :rest(_, start, minimum),
+      "a new rest can't overlap the entered minutes of more than one of that member's rests",
+    ) => @entered_over(start, minimum).size > 1
+    (:rest(_, at, _) | :place(_, at), "that minute is out of order, and the next in order is #") =>
+      at < numbers[0] == @first_in_order(at)
+    (:withdraw(_, _, now), "that minute is out of order, and the next in order is #") =>
+      now < numbers[0] and @calls.last()?.at == numbers[0]
+    (:withdraw(_, start, _), "that member has no rest that starts at that minute") =>
       @rests.all(rest => rest.protected[0] != @minute_of(start))
-    :withdraw(_, start, now)
-      if said == "a rest can only be withdrawn before the start that it was first given" =>
-        @rests.any(rest => rest.protected[0] == @minute_of(start) and rest.entered[0] <= now)
-    :strike(_, at) if said == "that member has no calls, or their last one is at another minute" =>
+    (
+      :withdraw(_, start, now),
+      "a rest can only be withdrawn before the start that it was first given",
+    ) => @rests.any(rest => rest.protected[0] == @minute_of(start) and rest.entered[0] <= now)
+    (:strike(_, at), "that member has no calls, or their last one is at another minute") =>
       @calls.is_empty() or (at is some(minute) and @calls.last()?.at != minute)
-    :strike(_, _) if said == "a call can only be struck once it has been settled" =>
+    (:strike(_, _), "a call can only be struck once it has been settled") =>
       @calls.last() is some(call) and call.outcome is none
-    :duty(_, _, length) if said == "a duty has to be at least one minute long" => length < 1
+    (:duty(_, _, length), "a duty has to be at least one minute long") => length < 1
     else => false
   }
 }
