@@ -589,18 +589,26 @@ internal spec fn Roster.logged(self, call: PlacedCall) -> Call {
   @members[call.member].calls[call.index]
 }
 
-// The member has a rest that grew out of this one, or is this one.
+// The member has a rest that grew out of this one, or is this one. Either the office entered it
+// that late, or a logged call is at this one's start.
 internal spec fn Roster.still_has(self, name: Str, rest: Rest) -> Bool {
   @members.get(name) is some(member) and any entry in member.schedule.entries {
-    entry.first_start <= rest.start <= entry.rest.start and entry.rest.minimum >= rest.minimum
+    entry.first_start <= rest.start <= entry.rest.start
+      and entry.rest.minimum >= rest.minimum
+      and (entry.entered_start >= rest.start or any call in member.calls { call.at == rest.start })
+  }
+}
+
+// The office has entered this rest, or one in its place.
+internal spec fn Roster.has_as_entered(self, name: Str, start: Minute, minimum: Int) -> Bool {
+  @members.get(name) is some(member) and any entry in member.schedule.entries {
+    entry.first_start <= start <= entry.entered_start and entry.rest.minimum >= minimum
   }
 }
 
 internal spec fn Roster.is_clear_at(self, name: Str, at: Minute) -> Bool {
   @members.get(name) is some(member) and member.schedule.is_clear(at, at + 1)
 }
-
-internal spec fn Roster.call_count(self, name: Str) -> Int { @members.get(name)?.calls.size else 0 }
 
 internal spec fn Roster.has_logged(self, name: Str, index: Int, at: Minute) -> Bool {
   @members.get(name) is some(member)
@@ -621,13 +629,14 @@ internal spec fn Roster.has_same_history(self, name: Str, other: Roster) -> Bool
     and member.last_call == same.last_call
 }
 
-// The member has one more call here than in the other roster, at the given minute. Their rests are
-// what that call would make of the other's.
+// The member has one more settled call here than in the other roster, at the given minute. Their
+// rests are what that call would make of the other's.
 internal spec fn Roster.is_one_call_ahead(self, name: Str, other: Roster, at: Minute) -> Bool {
   @members.get(name) is some(member)
     and other.members.get(name) is some(twin)
     and member.calls.size == twin.calls.size + 1
     and member.calls[..twin.calls.size] == twin.calls
+    and member.calls[twin.calls.size].outcome is not none
     and twin.last_call <= at == member.last_call
     and member.schedule.is_restart_of(twin.schedule, at)
 }

@@ -58,9 +58,27 @@ fn take_step(edit roster: Roster, step: Step) {
   }
 }
 
-// Says whether the step could be a withdrawal of this rest that's dated before it starts.
-fn could_withdraw(step: Step, name: Str, rest: Rest) -> Bool {
-  step is :withdraw_rest(member, start, now) and member == name and now < rest.start <= start
+// Says whether the step could be a withdrawal, dated before `start`, of the rest that started then.
+fn could_withdraw(step: Step, name: Str, start: Minute) -> Bool {
+  step is :withdraw_rest(member, present_start, now)
+    and member == name
+    and now < start <= present_start
+}
+
+// Takes the step, and says whether the member is still owed the rest. They may not be if it's
+// withdrawn before it begins, or if no call is left at its start after a strike there.
+fn is_owed_after(edit roster: Roster, step: Step, name: Str, rest: Rest) -> Bool {
+  proved require roster.still_has(name, rest)
+
+  claim succeeds and if result { roster.still_has(name, rest) }
+
+  if could_withdraw(step, name, rest.start) { return false }
+  take_step(edit roster, step) catch _ { return true }
+  if step is :strike_call(member, at) and member == name and at == rest.start {
+    return roster.calls(name).any(call => call.at == at)
+  }
+
+  true
 }
 
 // A call can always be settled, whatever happens to the roster while the phone rings, and its
@@ -81,7 +99,7 @@ pub fn settle_later(edit roster: Roster, name: Str, at: Minute, meanwhile: [Step
 }
 
 // Once a minute has been part of a member's rest, it's never given as the time to call them, and a
-// call at that minute is never reported as harmless, unless the rest was withdrawn before it began.
+// call at that minute is never reported as harmless, for as long as they're owed that rest.
 pub fn once_protected(
   edit roster: Roster,
   name: Str,
@@ -97,8 +115,7 @@ pub fn once_protected(
   for step in since {
     invariant roster.still_has(name, rest)
 
-    if could_withdraw(step, name, rest) { return true }
-    take_step(edit roster, step) catch _ { continue }
+    if not is_owed_after(edit roster, step, name, rest) { return true }
   }
 
   if roster.next_call_time(name, from) == at { return false }
@@ -107,7 +124,7 @@ pub fn once_protected(
 }
 
 // A call at a minute that was ever part of a member's rest leaves them at least that rest's minimum
-// before duty, unless the rest was withdrawn before it began.
+// before duty, for as long as they're owed that rest.
 pub fn minimum_is_kept(
   edit roster: Roster,
   name: Str,
@@ -122,8 +139,7 @@ pub fn minimum_is_kept(
   for step in since {
     invariant roster.still_has(name, rest)
 
-    if could_withdraw(step, name, rest) { return true }
-    take_step(edit roster, step) catch _ { continue }
+    if not is_owed_after(edit roster, step, name, rest) { return true }
   }
 
   call = roster.place_call(name, at) catch _ { return true }
@@ -131,8 +147,8 @@ pub fn minimum_is_kept(
   i128(duty) - at >= rest.minimum
 }
 
-// No duty is ever fitted over a minute that was part of a member's rest, unless the rest was
-// withdrawn before it began.
+// No duty is ever fitted over a minute that was part of a member's rest, for as long as they're
+// owed that rest.
 pub fn no_duty_in_rest(
   edit roster: Roster,
   name: Str,
@@ -149,12 +165,42 @@ pub fn no_duty_in_rest(
   for step in since {
     invariant roster.still_has(name, rest)
 
-    if could_withdraw(step, name, rest) { return true }
-    take_step(edit roster, step) catch _ { continue }
+    if not is_owed_after(edit roster, step, name, rest) { return true }
   }
 
   start = roster.next_duty_time(name, from, length) catch _ { return true }
   at < start or at >= start + length
+}
+
+// No strike takes away a minute of a rest that the office entered. Unless the rest is withdrawn
+// before it begins, that minute is never offered, and a call then is never reported as harmless.
+pub fn entered_rest_stays(
+  edit roster: Roster,
+  name: Str,
+  start: Minute,
+  minimum: Int,
+  at: Minute,
+  since: [Step],
+  from: Minute,
+  length: Int,
+) -> Bool {
+  claim succeeds and result
+
+  roster.start_rest(name, start, minimum) catch _ { return true }
+  if at < start or at >= i128(start) + minimum { return true }
+  for step in since {
+    invariant roster.has_as_entered(name, start, minimum)
+
+    if could_withdraw(step, name, start) { return true }
+    take_step(edit roster, step) catch _ { continue }
+  }
+
+  if roster.next_call_time(name, from) == at { return false }
+  duty: Minute? = roster.next_duty_time(name, from, length) catch _ { none }
+  if duty is some(first) and first <= at < first + length { return false }
+  call = roster.place_call(name, at) catch _ { return true }
+  report = roster.settle(take call, :timed_out)
+  report.was_in_rest and report.earliest_duty is some(end) and i128(end) - at >= minimum
 }
 
 // Once a member has been called in a rest, no later request takes that rest from them or ends it
@@ -170,22 +216,35 @@ pub fn begun_rest_stays(
 
   rest = (roster.rests(name) catch _ { return true }).get(index) else return true
   if not rest.protects(at) { return true }
-  spec place = roster.call_count(name)
+  place = roster.calls(name).size
   call = roster.place_call(name, at) catch _ { return true }
   _ = roster.settle(take call, :timed_out)
   restarted = roster.rests(name).get(index) else return false
   for step in since {
     invariant roster.still_has(name, restarted) and roster.has_logged(name, place, at)
 
-    if step is :strike_call(member, minute) and member == name and minute == at { return true }
-    prove roster.has_call_since(name, at)
-    take_step(edit roster, step) catch _ { continue }
-    prove roster.has_logged(name, place, at) by { cases step }
-    prove roster.still_has(name, restarted) by { cases step }
+    if not is_logged_after(edit roster, step, name, restarted, place) { return true }
   }
 
   duty = roster.next_duty_time(name, from: at, length: 1) catch _ { return true }
   i128(duty) - at >= rest.minimum
+}
+
+// Takes the step, and says whether the call that restarted the rest is still at its place in the
+// log.
+fn is_logged_after(edit roster: Roster, step: Step, name: Str, rest: Rest, place: Size) -> Bool {
+  proved require roster.still_has(name, rest) and roster.has_logged(name, place, rest.start)
+
+  claim succeeds
+  claim if succeeds and result { roster.has_logged(name, place, rest.start) }
+  claim if succeeds and result { roster.still_has(name, rest) }
+
+  prove roster.has_call_since(name, rest.start)
+  take_step(edit roster, step) catch _ { return true }
+  if roster.calls(name).size <= place { return false }
+  prove roster.has_logged(name, place, rest.start) by { cases step }
+  prove roster.still_has(name, rest) by { cases step }
+  true
 }
 
 // A call that has just been settled can always be struck, whatever it restarted. The member's whole
@@ -196,6 +255,7 @@ pub fn strike_at_once(edit roster: Roster, name: Str, at: Minute, outcome: Outco
   spec before = roster
   call = roster.place_call(name, at) catch _ { return true }
   report = roster.settle(take call, outcome)
+  prove roster.is_one_call_ahead(name, before, at)
   struck = roster.strike_call(name, at)
   prove roster.has_same_history(name, before)
   struck == Call { at, was_in_rest: report.was_in_rest, outcome }
@@ -204,7 +264,7 @@ pub fn strike_at_once(edit roster: Roster, name: Str, at: Minute, outcome: Outco
 pub type Plan = start_rest(Minute, Int) | withdraw_rest(Minute, Minute)
 
 // One roster gets a call and its twin doesn't, and then the twin gets each rest and withdrawal that
-// the first accepts. If the call can be struck after that, the member is the same in both.
+// the first accepts. The call can then be struck, and the member is the same in both.
 pub fn as_if_never_placed(
   edit roster: Roster,
   edit twin: Roster,
@@ -227,7 +287,7 @@ pub fn as_if_never_placed(
     }
   }
 
-  _ = roster.strike_call(name, at) catch _ { return proof_only(true) }
+  _ = roster.strike_call(name, at) catch _ { return proof_only(false) }
   proof_only(roster.has_same_history(name, twin))
 }
 
@@ -237,7 +297,6 @@ fn call_in_one(edit roster: Roster, twin: Roster, name: Str, at: Minute, outcome
   claim if succeeds { roster.is_one_call_ahead(name, twin, at) }
 
   call = roster.place_call(name, at)
-  prove roster.is_one_call_ahead(name, twin, at)
   _ = roster.settle(take call, outcome)
 }
 
