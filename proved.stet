@@ -163,8 +163,6 @@ pub fn no_duty_in_rest(
   rest = (roster.rests(name) catch _ { return true }).get(index) else return true
   if not rest.protects(at) { return true }
   for step in since {
-    invariant roster.still_has(name, rest)
-
     if not is_owed_after(edit roster, step, name, rest) { return true }
   }
 
