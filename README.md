@@ -71,7 +71,7 @@ A member can have any number of rests. A rest's *stretch* runs from the start th
 - Many calls can be open at once, and can be settled in any order. While you hold one, catch any failure and settle the call before you pass the failure on.
 - A roster can be moved, lent or shared between tasks, but not copied.
 - Settle a call on the roster that placed it. Rosters have no identity. `settle` can't fail, but it panics if the roster isn't waiting for such a call.
-- Millions of rests are fine if they're entered in time order, with gaps between them. Entering or withdrawing a rest takes time in proportion to those listed after it, and finding a free minute or a duty in proportion to the rests that it has to pass.
+- Millions of rests are fine if they're entered in time order, with gaps between them. Entering or withdrawing a rest takes time in proportion to those listed after it, placing or striking a call in proportion to those that a restarted rest has run into, and finding a free minute or a duty in proportion to the rests that it has to pass.
 
 ## Putting a mistyped call right
 The steps are the same wherever the call landed, and whatever it restarted.
@@ -93,16 +93,16 @@ These hold for every time, every minimum and any number of rests:
 - A new rest is refused only if the member is unknown, or the rest is empty, is out of order, overlaps the entered minutes of several, is earlier or shorter than the rest that it would replace, or would end past the largest Int.
 - A call is refused only if the member is unknown, it's out of order, or a restarted rest would end past the largest Int.
 - A withdrawal removes just one rest, which has the given start and whose stretch hasn't begun by the given minute. It's refused only if the member is unknown, that minute is before their last call, no rest has that start, or its stretch has begun.
-- A strike removes and returns just the member's last call, which is at the given minute and has been settled. Their earlier calls and outcomes, all their rests and every other member stay as they were, and time order then goes by the call before, if there is one.
-- A strike is refused only if the member is unknown, they have no last call at that minute, or that call is open or moved a rest.
+- A strike removes and returns just the member's last call, which is at the given minute and has been settled. Their earlier calls and outcomes and every other member stay as they were, and time order then goes by the call before, if there is one. Each rest that starts at the call's minute goes back to the call before, or to the start that it was last entered with if that's later. No other rest moves.
+- A strike is refused only if the member is unknown, they have no last call at that minute, or that call is open.
 - A struck call leaves no trace. The member has the log, rests and stretches that they'd have had without it, given the rests and withdrawals that were accepted in the meantime. This is proved where the call was settled before those, and no other call of theirs came in between. Other cases are only tested.
-- So a struck call puts nothing out of order, but a rest that you entered again in order to strike it still can. The minutes that this rest gave up stay closed unless it's withdrawn, so they may keep the real call out.
+- A strike never removes a rest, or leaves one earlier or shorter than it was last entered. A member who was called in a rest has its whole minimum from that call before duty, whatever else is struck, for as long as that call is in their log.
 - A refused request changes nothing. Its reason is true, and so is any rest or minute that the refusal names.
-- Nothing but a withdrawal removes a rest, and nothing makes one earlier or shorter. A rest that had begun by the member's last logged call can't be withdrawn, whatever minute is given, for as long as that call isn't struck.
-- The latest rest is the one that ends last, or the later listed on a tie. The earliest duty time is exactly its end, and only a withdrawal moves that earlier. No logged call lies strictly between any rest's start and its end.
+- Nothing but a withdrawal removes a rest, nothing makes one shorter, and nothing but a strike makes one earlier. A rest that had begun by the member's last logged call can't be withdrawn, whatever minute is given, for as long as that call isn't struck.
+- The latest rest is the one that ends last, or the later listed on a tie. The earliest duty time is exactly its end, and only a withdrawal or a strike moves that earlier. No logged call lies strictly between any rest's start and its end, and a rest only starts later than it was last entered if a logged call is at its start.
 - A duty that's said to fit overlaps no stretch, and no earlier start from `from` would do. One is refused only if the member is unknown, it's empty, or it fits nowhere from `from` that ends by the largest Int.
 - The next call time is in no stretch, and is the first such minute from `from` and the last call on. A call that's placed then, with nothing changed in between, is never refused, and leaves every rest alone.
-- Once a minute has been in a rest that hasn't been withdrawn, it's never given as the next call time or as part of a duty, even after that rest has been restarted or replaced. A call at that minute is either refused, or is reported as inside rest and leaves them at least that rest's minimum before duty.
+- Once a minute has been in a rest that hasn't been withdrawn, it's never given as the next call time or as part of a duty, even after that rest has been restarted or replaced. A call at that minute is either refused, or is reported as inside rest and leaves them at least that rest's minimum before duty. This always holds for a rest as the office entered it, and for a restarted rest it holds while a call at that restart's minute is in the log.
 - A member can be called, without disturbing a rest, at any minute from their last call on that has never been in a rest of theirs, or only in ones that have been withdrawn.
 - A placed call can still be settled, whatever other requests come first. Its report says whether it was in rest when it was placed, and gives the duty time that the table above describes.
 - Settling logs the given outcome and changes nothing else. No outcome is ever rewritten, and nothing but a strike removes a logged call.
@@ -115,4 +115,4 @@ Each proof is about one roster, and takes the times that you give it on trust. T
 
 **At run time,** `settle` checks that the roster is waiting for the call. That's proved to mean that its log has an unsettled call to the same member, at the same minute and the same place. Two rosters can both have one, and if you swap those calls, nothing notices: each roster logs the other's outcome, and each report describes the wrong roster.
 
-**Only tested** are that a call which moved a rest can be struck once that rest has been put back from before its old end, a refusal's text, sharing a roster between tasks, speed, the demo and the example above. If a request is wrong in several ways, the proof allows any of the true reasons. The tests also compare the package with a model that lists each protected minute, and strikes a call by making every other request again.
+**Only tested** are that the steps for a mistyped call leave the member as the right call would have, that a refusal's text is true, sharing a roster between tasks, speed, the demo and the example above. If a request is wrong in several ways, the proof allows any of the true reasons. The tests also compare the package with a model that lists each protected minute, and strikes a call by making every other request again. The steps are compared on histories in which no rest is replaced or withdrawn.
