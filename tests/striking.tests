@@ -255,7 +255,7 @@ test "a rest that was replaced after the struck call stays as entered" {
   expect call(edit roster, at: 1200) fails :out_of_order(1599)
 }
 
-// README.md warns of this, and NOTES.md asks about it.
+// README.md warns of this.
 test "a struck call can't be entered again at a minute that a replacement has since given up" {
   var roster = roster_with([(1000, 600)])
   for at in [70, 1200] { _ = call(edit roster, at) }
