@@ -1,20 +1,6 @@
 import sim
 import tasks
-
-// Ada rests from minute 1000 until minute 1600, and Ben has never had a rest.
-fn sample_roster() -> Roster {
-  var roster = Roster.new()
-  roster.add_member("ada")
-  roster.add_member("ben")
-  roster.start_rest("ada", start: 1000, minimum: 600)
-  roster
-}
-
-// Places a call and settles it straight away.
-fn Roster.call(edit self, name: Str, at: Minute, outcome: Outcome = :accepted) -> Report {
-  call = @place_call(name, at)
-  @settle(take call, outcome)
-}
+import ./tests/helpers { call, sample_roster }
 
 test "the earliest duty time is the rest's start plus its minimum" {
   roster = sample_roster()
@@ -31,7 +17,7 @@ test "a misspelled name isn't taken for a member who is free" {
   expect roster.rest(name) fails :unknown_member
   expect roster.rests(name) fails :unknown_member
   expect roster.earliest_duty(name) fails :unknown_member
-  expect roster.call(name, at: 1200) fails :unknown_member
+  expect call(edit roster, at: 1200, name: name) fails :unknown_member
   expect roster.strike_call(name, at: 1200) fails :unknown_member
   expect roster.calls(name) fails :unknown_member
   expect roster.next_call_time(name, from: 1200) fails :unknown_member
@@ -87,11 +73,11 @@ test "a refused withdrawal changes nothing, and an accepted one leaves no trace"
 
 test "a refused strike changes nothing, and an accepted one leaves no trace" {
   var roster = sample_roster()
-  _ = roster.call("ada", at: 1200)
+  _ = call(edit roster, at: 1200)
   before = copy roster.members
   expect roster.strike_call(each("ada", "ben"), at: 1201) fails :no_such_call
   (name, at) = each(("ada", 1200), ("ada", 1500), ("ada", 170_000), ("ben", 1200))
-  _ = roster.call(name, at)
+  _ = call(edit roster, at, name: name)
   _ = roster.strike_call(name, at)
   expect roster.members == before
 }
@@ -147,7 +133,7 @@ test "a call inside rest restarts it, however the call ends" {
   var roster = sample_roster()
   at = each(1000, 1001, 1599)
   outcome = each(Outcome.all)
-  expect roster.call("ada", at, outcome)
+  expect call(edit roster, at, outcome)
     == Report { at, outcome, was_in_rest: true, earliest_duty: at + 600 }
   expect roster.rest("ada")?.start == at and roster.earliest_duty("ada") == at + 600
   expect roster.calls("ada") == [Call { at, was_in_rest: true, outcome }]
@@ -156,29 +142,29 @@ test "a call inside rest restarts it, however the call ends" {
 test "a call outside rest, or to somebody else, leaves the rest alone" {
   var roster = sample_roster()
   (name, at) = each(("ada", 999), ("ada", 1600), ("ben", 1200))
-  expect not roster.call(name, at, each(Outcome.all)).was_in_rest
+  expect not call(edit roster, at, each(Outcome.all), name: name).was_in_rest
   expect roster.rest("ada") == sample_roster().rest("ada") and roster.rest("ben") is none
 }
 
 test "a restarted rest is protected too" {
   var roster = sample_roster()
-  expect roster.call("ada", at: 1500).earliest_duty == 2100
-  expect roster.call("ada", at: 2000).earliest_duty == 2600
+  expect call(edit roster, at: 1500).earliest_duty == 2100
+  expect call(edit roster, at: 2000).earliest_duty == 2600
 }
 
 test "a shorter rest that overlaps an unfinished one doesn't cut what a call restarts" {
   var roster = sample_roster()
-  _ = roster.call("ada", at: 1500)  // Ada is now owed 600 minutes, until minute 2100.
+  _ = call(edit roster, at: 1500)  // Ada is now owed 600 minutes, until minute 2100.
   (start, minimum) = each((1700, 480), (2099, 1))
   roster.start_rest("ada", start, minimum) catch _ {}
-  expect roster.call("ada", at: 2099).earliest_duty == 2699
+  expect call(edit roster, at: 2099).earliest_duty == 2699
 }
 
 test "the duty time moves while the phone is still ringing" {
   var roster = sample_roster()
-  call = roster.place_call("ada", at: 1200)
+  placed = roster.place_call("ada", at: 1200)
   (duty, calls) = (roster.earliest_duty("ada"), roster.calls("ada")) catch e { panic("{e}") }
-  _ = roster.settle(take call, :timed_out)
+  _ = roster.settle(take placed, :timed_out)
   expect duty == 1800
   expect calls == [Call { at: 1200, was_in_rest: true, outcome: none }]
 }
@@ -186,42 +172,42 @@ test "the duty time moves while the phone is still ringing" {
 test "settling an older call last doesn't move the rest back" {
   var roster = sample_roster()
   first = roster.place_call("ada", at: 1100)
-  second = roster.call("ada", at: 1300, outcome: :declined) catch e { panic("{e}") }
+  second = call(edit roster, at: 1300, outcome: :declined) catch e { panic("{e}") }
   expect roster.settle(take first, :timed_out).earliest_duty == 1900
   expect second.earliest_duty == 1900
-  expect roster.calls("ada").map(call => call.outcome) == [:timed_out, :declined]
+  expect roster.calls("ada").map(logged => logged.outcome) == [:timed_out, :declined]
 }
 
 test "two calls can be placed in the same minute" {
   var roster = sample_roster()
-  expect roster.call("ada", at: 1200) == roster.call("ada", at: 1200)
+  expect call(edit roster, at: 1200) == call(edit roster, at: 1200)
 }
 
 test "a call or a rest that's dated before the member's last call is refused" {
   var roster = sample_roster()
-  _ = roster.call("ada", at: 1650)
+  _ = call(edit roster, at: 1650)
   before = copy roster.members
-  expect roster.call("ada", at: 1500) fails :out_of_order(1650)
+  expect call(edit roster, at: 1500) fails :out_of_order(1650)
   expect roster.start_rest("ada", start: 1649, minimum: 600) fails :out_of_order(1650)
   expect roster.members == before
 
   roster.start_rest("ada", start: 1650, minimum: 600)
-  expect not roster.call("ben", at: 1500).was_in_rest
+  expect not call(edit roster, at: 1500, name: "ben").was_in_rest
 }
 
 test "a call in a rest that has been replaced isn't passed as harmless" {
   var roster = sample_roster()
   roster.start_rest("ada", start: 1300, minimum: 600)
-  expect roster.call("ada", at: each(1000, 1299)) fails :out_of_order(1300)
+  expect call(edit roster, at: each(1000, 1299)) fails :out_of_order(1300)
   expect roster.start_rest("ada", start: 1299, minimum: 700) fails :out_of_order(1300)
-  expect roster.call("ada", at: 1300).was_in_rest
+  expect call(edit roster, at: 1300).was_in_rest
 }
 
 test "a call tonight restarts tonight's rest, though tomorrow's has been entered" {
   var roster = sample_roster()
   roster.start_rest("ada", start: 2400, minimum: 600)
   (at, was_in_rest, start) = each((1599, true, 1599), (1600, false, 1000))
-  expect roster.call("ada", at).was_in_rest == was_in_rest
+  expect call(edit roster, at).was_in_rest == was_in_rest
   expect roster.rests("ada").map(rest => rest.start) == [start, 2400]
 }
 
@@ -230,7 +216,7 @@ test "a member can still be called before a planned rest that's repeated, change
   (start, minimum) = each((1000, 600), (1000, 720), (1030, 600), (2400, 600))
   roster.start_rest("ada", start, minimum)
   expect roster.next_call_time("ada", from: 999) == 999
-  expect not roster.call("ada", at: 999).was_in_rest
+  expect not call(edit roster, at: 999).was_in_rest
   expect roster.earliest_duty("ada") == start + minimum
 }
 
@@ -238,9 +224,9 @@ test "a call is refused if the restarted rest would end too late to count" {
   var roster = sample_roster()
   roster.start_rest("ada", start: Int.max_value() - 600, minimum: 600)
   before = copy roster.members
-  expect roster.call("ada", at: Int.max_value() - 1) fails :time_out_of_range
+  expect call(edit roster, at: Int.max_value() - 1) fails :time_out_of_range
   expect roster.members == before
-  expect not roster.call("ada", at: Int.max_value()).was_in_rest
+  expect not call(edit roster, at: Int.max_value()).was_in_rest
 }
 
 test "a call restarts none of its rests if one of them would end too late to count" {
@@ -248,18 +234,18 @@ test "a call restarts none of its rests if one of them would end too late to cou
   last = Int.max_value()
   roster.start_rest("ada", start: last - 700, minimum: 100)
   roster.start_rest("ada", start: last - 600, minimum: 600)
-  _ = roster.call("ada", at: last - 601)
+  _ = call(edit roster, at: last - 601)
   before = copy roster.members
-  expect roster.call("ada", at: last - 599) fails :time_out_of_range
+  expect call(edit roster, at: last - 599) fails :time_out_of_range
   expect roster.members == before
 }
 
 test "a roster isn't waiting for another roster's call" {
   var roster = sample_roster()
   other = sample_roster()
-  call = roster.place_call("ada", at: 1200)
-  answers = (roster.is_waiting_for(call), other.is_waiting_for(call))
-  _ = roster.settle(take call, :accepted)
+  placed = roster.place_call("ada", at: 1200)
+  answers = (roster.is_waiting_for(placed), other.is_waiting_for(placed))
+  _ = roster.settle(take placed, :accepted)
   expect answers == (true, false)
 }
 
@@ -268,20 +254,20 @@ test "a roster doesn't take another's call for an open one of its own that's nea
   (name, at, earlier_calls) =
     each(("ben", 1200, 0), ("ada", 1199, 0), ("ada", 1201, 0), ("ada", 1200, 1))
   var roster = sample_roster(), other = sample_roster()
-  for _ in 0..earlier_calls { _ = other.call(name, at) }
-  call = roster.place_call("ada", at: 1200)
+  for _ in 0..earlier_calls { _ = call(edit other, at, name: name) }
+  placed = roster.place_call("ada", at: 1200)
   own = other.place_call(name, at) catch e { panic("{e}") }
-  answers = (other.is_waiting_for(own), other.is_waiting_for(call), roster.is_waiting_for(own))
-  _ = roster.settle(take call, :accepted)
+  answers = (other.is_waiting_for(own), other.is_waiting_for(placed), roster.is_waiting_for(own))
+  _ = roster.settle(take placed, :accepted)
   _ = other.settle(take own, :accepted)
   expect answers == (true, false, false)
 }
 
 test "a roster that has no such member isn't waiting for a call" {
   var roster = sample_roster()
-  call = roster.place_call("ada", at: 1200)
-  is_waiting = Roster.new().is_waiting_for(call)
-  _ = roster.settle(take call, :accepted)
+  placed = roster.place_call("ada", at: 1200)
+  is_waiting = Roster.new().is_waiting_for(placed)
+  _ = roster.settle(take placed, :accepted)
   expect not is_waiting
 }
 
@@ -295,7 +281,7 @@ test "the next call time is now, or else the end of the rest" {
 
 test "the next call time isn't in the part of a rest that came before a restart" {
   var roster = sample_roster()
-  _ = roster.call("ada", at: 1300)
+  _ = call(edit roster, at: 1300)
   expect roster.next_call_time("ada", from: each(999, 1100, 1300, 1600)) == 1900
 }
 
@@ -311,10 +297,10 @@ test "a member can be called between two replaced rests, but not in either" {
   roster.start_rest("ada", start: 1599, minimum: 600)
   roster.start_rest("ada", start: 2400, minimum: 600)
   roster.start_rest("ada", start: 2430, minimum: 600)
-  expect roster.call("ada", at: each(1000, 1598)) fails :out_of_order(1599)
-  expect roster.call("ada", at: each(2400, 2429)) fails :out_of_order(2430)
+  expect call(edit roster, at: each(1000, 1598)) fails :out_of_order(1599)
+  expect call(edit roster, at: each(2400, 2429)) fails :out_of_order(2430)
   expect roster.next_call_time("ada", from: 2400) == 3030
-  expect not roster.call("ada", at: each(2199, 2399)).was_in_rest
+  expect not call(edit roster, at: each(2199, 2399)).was_in_rest
 }
 
 test "the next call time is after a whole run of back-to-back rests" {
@@ -327,8 +313,8 @@ test "settling a call on a roster that isn't waiting for it panics" {
   sim.allow_panics(1)
   expect tasks.isolated(() => {
     var roster = sample_roster(), other = sample_roster()
-    call = roster.place_call("ada", at: 1200)
-    _ = other.settle(take call, :accepted)
+    placed = roster.place_call("ada", at: 1200)
+    _ = other.settle(take placed, :accepted)
   }) fails tasks.StopReport { .. }
 }
 
@@ -336,13 +322,13 @@ test "swapping two rosters' calls from different minutes panics" {
   sim.allow_panics(1)
   expect tasks.isolated(() => {
     var roster = sample_roster(), other = sample_roster()
-    call = roster.place_call("ada", at: 1200)
+    placed = roster.place_call("ada", at: 1200)
     later = other.place_call("ada", at: 1700) catch _ {
-      _ = roster.settle(take call, :accepted)
+      _ = roster.settle(take placed, :accepted)
       return
     }
 
-    _ = other.settle(take call, :accepted)
+    _ = other.settle(take placed, :accepted)
     _ = roster.settle(take later, :declined)
   }) fails tasks.StopReport { .. }
 }
@@ -350,9 +336,9 @@ test "swapping two rosters' calls from different minutes panics" {
 // This is the mix-up that `settle` can't see. See README.md.
 test "swapping two rosters' matching calls swaps their outcomes, but leaves neither open" {
   var roster = sample_roster(), other = sample_roster()
-  call = roster.place_call("ada", at: 1200)
+  placed = roster.place_call("ada", at: 1200)
   twin = other.place_call("ada", at: 1200) catch e { panic("{e}") }
-  _ = other.settle(take call, :accepted)
+  _ = other.settle(take placed, :accepted)
   is_still_waiting = other.is_waiting_for(twin)
   _ = roster.settle(take twin, :declined)
   expect not is_still_waiting

@@ -1,6 +1,7 @@
 // Several dispatchers share one roster, and their calls ring at the same time.
 import crew_rest { Call, Outcome, Report, Roster }
 import tasks
+import ./helpers { roster_with }
 
 shared port Office = Roster { place_call, settle, calls, earliest_duty, withdraw_rest, strike_call }
 
@@ -17,9 +18,7 @@ fn dispatch(opened: MonotonicTime, delay: Duration, ringing: Duration, outcome: 
 }
 
 test "overlapping calls each end their own way, and the rest runs from the last to be placed" {
-  var roster = Roster.new()
-  roster.add_member("ada")
-  roster.start_rest("ada", start: 0, minimum: 600)
+  var roster = roster_with([(0, 600)])
   plans: List<(Duration, Duration, Outcome)> = [
     (1m, 9m, :timed_out),
     (2m, 4m, :declined),
@@ -55,9 +54,7 @@ fn dispatch_at(at: Int) -> Report? {
 }
 
 test "when dispatchers race, a call that's overtaken is refused and never moves the rest back" {
-  var roster = Roster.new()
-  roster.add_member("ada")
-  roster.start_rest("ada", start: 0, minimum: 600)
+  var roster = roster_with([(0, 600)])
   times: List<Int> = [20, 10, 30]
 
   with Office = take roster {
@@ -80,9 +77,7 @@ fn withdraw() -> Bool {
 }
 
 test "when a withdrawal races a call, either the rest goes first or the call keeps it" {
-  var roster = Roster.new()
-  roster.add_member("ada")
-  roster.start_rest("ada", start: 10, minimum: 600)
+  var roster = roster_with([(10, 600)])
 
   with Office = take roster {
     simulate(() => {
@@ -112,8 +107,7 @@ fn strike() -> Call {
 }
 
 test "when a strike races two dispatchers, it takes just the mistyped call, once that has ended" {
-  var roster = Roster.new()
-  roster.add_member("ada")
+  var roster = roster_with([])
 
   with Office = take roster {
     simulate(() => {
@@ -129,9 +123,7 @@ test "when a strike races two dispatchers, it takes just the mistyped call, once
 }
 
 test "when a strike races a real call, the rest is left as only the real call would leave it" {
-  var roster = Roster.new()
-  roster.add_member("ada")
-  roster.start_rest("ada", start: 169_900, minimum: 600)
+  var roster = roster_with([(169_900, 600)])
 
   with Office = take roster {
     simulate(() => {

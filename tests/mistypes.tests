@@ -1,10 +1,8 @@
 // Follows README.md's steps for a mistyped call, and compares with a roster that got the right one.
 import crew_rest { Minute, Roster }
+import ./helpers { Event, Wait, call, roster_with }
 
-type Wait = Int where 0 <= it <= 4
-type Length = Int where 1 <= it <= 6
 type Slip = Int where -6 <= it <= 20
-type Event = call(Wait) | rest(Wait, Length)
 type Request = call(Minute) | rest(Minute, Int)
 
 // Dates the events in time order. Each rest starts after the last call, and overlaps no other.
@@ -29,17 +27,13 @@ fn requests_for(events: [Event]) -> List<Request> {
 
 fn enter(edit roster: Roster, request: Request) {
   match request {
-    :call(at) => {
-      call = roster.place_call("ada", at)
-      _ = roster.settle(take call, :declined)
-    }
+    :call(at) => _ = call(edit roster, at, :declined)
     :rest(start, minimum) => roster.start_rest("ada", start, minimum)
   }
 }
 
 fn roster_after(requests: [Request]) -> Roster {
-  var roster = Roster.new()
-  roster.add_member("ada")
+  var roster = roster_with([])
   for request in requests { enter(edit roster, request) }
   roster
 }
@@ -69,7 +63,7 @@ test "the steps put any mistyped call right" (
     if was_kept_out or request is :call(_) { to_enter.push(request) }
   }
 
-  for call in roster.calls("ada")[place..].reversed() { _ = roster.strike_call("ada", call.at) }
+  for logged in roster.calls("ada")[place..].reversed() { _ = roster.strike_call("ada", logged.at) }
   for request in to_enter { enter(edit roster, request) }
 
   right = roster_after(requests)

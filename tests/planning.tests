@@ -1,21 +1,6 @@
 // An office plans several rests for one member. A rest is written (start, minimum).
 import crew_rest { Minute, Report, Roster }
-
-fn roster_with(rests: [(Minute, Int)]) -> Roster {
-  var roster = Roster.new()
-  roster.add_member("ada")
-  for (start, minimum) in rests { roster.start_rest("ada", start, minimum) }
-  roster
-}
-
-fn listed(roster: Roster) -> List<(Minute, Int)> {
-  roster.rests("ada").map(rest => (rest.start, rest.minimum))
-}
-
-fn call(edit roster: Roster, at: Minute) -> Report {
-  placed = roster.place_call("ada", at)
-  roster.settle(take placed, :accepted)
-}
+import ./helpers { Event, call, listed, roster_with }
 
 test "a call restarts the first of two rests, and leaves the time between them free" {
   var roster = roster_with([(1000, 600), (2400, 600)])
@@ -185,10 +170,6 @@ test "a report doesn't pass a member as free when their rests run to the last mi
   expect call(edit roster, at: last - 700).earliest_duty == last
   expect roster.next_duty_time("ada", from: last - 700, length: 1) fails :duty_out_of_range
 }
-
-type Wait = Int where 0 <= it <= 4
-type Length = Int where 1 <= it <= 6
-type Event = call(Wait) | rest(Wait, Length)
 
 // No rest here overlaps another as it's entered, though calls often push one into the next.
 test "entering each rest as it starts gives the same as planning them all" (events: List<Event>) {

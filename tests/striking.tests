@@ -1,26 +1,6 @@
 // An office strikes mistyped calls. A rest is written (start, minimum).
-import crew_rest { Call, Minute, Outcome, Report, Roster }
-
-fn roster_with(rests: [(Minute, Int)]) -> Roster {
-  var roster = Roster.new()
-  roster.add_member("ada")
-  for (start, minimum) in rests { roster.start_rest("ada", start, minimum) }
-  roster
-}
-
-fn listed(roster: Roster) -> List<(Minute, Int)> {
-  roster.rests("ada").map(rest => (rest.start, rest.minimum))
-}
-
-fn call(
-  edit roster: Roster,
-  at: Minute,
-  outcome: Outcome = :accepted,
-  name: Str = "ada",
-) -> Report {
-  placed = roster.place_call(name, at)
-  roster.settle(take placed, outcome)
-}
+import crew_rest { Call, Report }
+import ./helpers { call, listed, roster_with }
 
 test "striking a mistyped call lets the real one in" {
   var roster = roster_with([(1000, 600), (2400, 600)])
