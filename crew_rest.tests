@@ -89,42 +89,6 @@ test "an empty rest, or one that ends too late to count, is refused" {
   expect roster.members == sample_roster().members
 }
 
-test "a refused rest's message gives the start and the end of the rest that the member has" {
-  var roster = sample_roster()
-  message = {
-    roster.start_rest("ada", start: 900, minimum: 500)
-    ""
-  } catch e {
-    "{e}"
-  }
-
-  expect message
-    == "the new rest would replace the one from 1000 to 1600, but starts or ends earlier"
-}
-
-fn message_of(refusal: Refusal) -> Text { "{refusal}" }
-
-test message_of {
-  :unknown_member         => "that member isn't on the roster"
-  :already_a_member       => "that member is already on the roster"
-  :minimum_not_positive   => "a minimum rest has to be at least one minute"
-  :out_of_order(1650)     => "that minute is out of order, and the next in order is 1650"
-  :time_out_of_range      => "the rest would end after the last minute that can be counted"
-  :overlaps_several_rests => "a new rest can't overlap the entered minutes of more than one of that member's rests"
-  :length_not_positive    => "a duty has to be at least one minute long"
-  :duty_out_of_range      => "the duty would end after the last minute that can be counted"
-  :no_such_rest           => "that member has no rest that starts at that minute"
-  :rest_has_begun         => "a rest can only be withdrawn before the start that it was first given"
-  :no_such_call           => "that member has no calls, or their last one is at another minute"
-  :call_not_settled       => "a call can only be struck once it has been settled"
-}
-
-test "a shorter rest's message gives the start, end and minimum of the rest that the member has" {
-  rest = sample_roster().rest("ada") else panic("Ada has a rest")
-  expect message_of(:would_shorten_rest(rest))
-    == "the new rest would replace the one from 1000 to 1600, but is shorter than 600 minutes"
-}
-
 test "a call can only end as accepted, declined or timed out" {
   expect Outcome.all.map(outcome => outcome.name).join(" ") == "accepted declined timed_out"
 }

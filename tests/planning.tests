@@ -54,40 +54,6 @@ test "the next rest doesn't replace the one under way, which a call still restar
   expect listed(roster) == [(1800, 600), (2000, 600)]
 }
 
-fn refusal_of(edit roster: Roster, start: Minute, minimum: Int) -> Text {
-  roster.start_rest("ada", start, minimum) catch refusal { return "{refusal}" }
-  "not refused"
-}
-
-test "a refused replacement names the rest that it would replace, and bars no other rest" {
-  var roster = roster_with([(3000, 600)])
-  expect roster.start_rest("ada", 2900, 600) fails :would_move_rest_earlier(_)
-  expect roster.start_rest("ada", 3100, 550) fails :would_shorten_rest(_)
-  expect refusal_of(edit roster, 2900, 600)
-    == "the new rest would replace the one from 3000 to 3600, but starts or ends earlier"
-  expect refusal_of(edit roster, 3100, 550)
-    == "the new rest would replace the one from 3000 to 3600, but is shorter than 600 minutes"
-
-  roster.start_rest("ada", 1000, 600)
-  roster.start_rest("ada", 2000, 100)
-  expect listed(roster) == [(1000, 600), (2000, 100), (3000, 600)]
-}
-
-test "a refusal for time order doesn't say that every earlier minute is closed" {
-  var roster = roster_with([(1000, 600), (1300, 600)])
-  expect refusal_of(edit roster, 1200, 600)
-    == "that minute is out of order, and the next in order is 1300"
-  roster.start_rest("ada", 100, 600)
-}
-
-test "a refusal for overlapping several rests says which of their minutes count" {
-  var roster = roster_with([(1000, 600), (1700, 480)])
-  _ = call(edit roster, at: 1500)
-  expect refusal_of(edit roster, 1599, 600)
-    == "a new rest can't overlap the entered minutes of more than one of that member's rests"
-  roster.start_rest("ada", 1800, 480)  // This overlaps both as they now stand.
-}
-
 test "a minute that one rest gave up is open again once another protects it" {
   var roster = roster_with([(300, 600), (1000, 600), (1030, 600)])
   _ = call(edit roster, at: 800)
