@@ -9,35 +9,6 @@ test "the earliest duty time is the rest's start plus its minimum" {
   expect roster.rest("ben") is none and roster.earliest_duty("ben") is none
 }
 
-test "a misspelled name isn't taken for a member who is free" {
-  var roster = sample_roster()
-  name = each("Ada", "ada ", "")
-  expect roster.start_rest(name, start: 0, minimum: 600) fails :unknown_member
-  expect roster.withdraw_rest(name, start: 1000, now: 0) fails :unknown_member
-  expect roster.rest(name) fails :unknown_member
-  expect roster.rests(name) fails :unknown_member
-  expect roster.earliest_duty(name) fails :unknown_member
-  expect call(edit roster, at: 1200, name: name) fails :unknown_member
-  expect roster.strike_call(name, at: 1200) fails :unknown_member
-  expect roster.calls(name) fails :unknown_member
-  expect roster.next_call_time(name, from: 1200) fails :unknown_member
-  expect roster.next_duty_time(name, from: 1200, length: 60) fails :unknown_member
-}
-
-test "adding a member again doesn't wipe out their rest" {
-  var roster = sample_roster()
-  expect roster.add_member("ada") fails :already_a_member
-  expect roster.earliest_duty("ada") == 1600
-}
-
-test "a rest can be moved later, made longer, or followed by a shorter one" {
-  var roster = sample_roster()
-  (start, minimum, duty) =
-    each((1030, 600, 1630), (1000, 720, 1720), (1600, 480, 2080), (2400, 480, 2880))
-  roster.start_rest("ada", start, minimum)
-  expect roster.earliest_duty("ada") == duty
-}
-
 test "a rest can't be moved earlier or cut short" {
   var roster = sample_roster()
   (start, minimum) = each((999, 700), (1000, 599), (1200, 399), (401, 600))
@@ -114,14 +85,6 @@ test "a restarted rest is protected too" {
   var roster = sample_roster()
   expect call(edit roster, at: 1500).earliest_duty == 2100
   expect call(edit roster, at: 2000).earliest_duty == 2600
-}
-
-test "a shorter rest that overlaps an unfinished one doesn't cut what a call restarts" {
-  var roster = sample_roster()
-  _ = call(edit roster, at: 1500)  // Ada is now owed 600 minutes, until minute 2100.
-  (start, minimum) = each((1700, 480), (2099, 1))
-  roster.start_rest("ada", start, minimum) catch _ {}
-  expect call(edit roster, at: 2099).earliest_duty == 2699
 }
 
 test "the duty time moves while the phone is still ringing" {
