@@ -1,11 +1,6 @@
+// A request that's refused or undone leaves no trace. These tests compare the roster's private
+// records, which only this file can see. The others are in tests/, with a file for each subject.
 import ./tests/helpers { call, sample_roster }
-
-test "the earliest duty time is the rest's start plus its minimum" {
-  roster = sample_roster()
-  expect roster.rest("ada")?.start == 1000
-  expect roster.earliest_duty("ada") == 1600
-  expect roster.rest("ben") is none and roster.earliest_duty("ben") is none
-}
 
 test "a rest can't be moved earlier or cut short" {
   var roster = sample_roster()
@@ -70,15 +65,6 @@ test "a call or a rest that's dated before the member's last call is refused" {
   expect not call(edit roster, at: 1500, name: "ben").was_in_rest
 }
 
-test "a member can still be called before a planned rest that's repeated, changed or followed" {
-  var roster = sample_roster()
-  (start, minimum) = each((1000, 600), (1000, 720), (1030, 600), (2400, 600))
-  roster.start_rest("ada", start, minimum)
-  expect roster.next_call_time("ada", from: 999) == 999
-  expect not call(edit roster, at: 999).was_in_rest
-  expect roster.earliest_duty("ada") == start + minimum
-}
-
 test "a call is refused if the restarted rest would end too late to count" {
   var roster = sample_roster()
   roster.start_rest("ada", start: Int.max_value() - 600, minimum: 600)
@@ -97,42 +83,4 @@ test "a call restarts none of its rests if one of them would end too late to cou
   before = copy roster.members
   expect call(edit roster, at: last - 599) fails :time_out_of_range
   expect roster.members == before
-}
-
-test "the next call time is now, or else the end of the rest" {
-  roster = sample_roster()
-  expect roster.next_call_time("ada", from: each(1000, 1599, 1600)) == 1600
-  expect roster.next_call_time("ada", from: 999) == 999
-  expect roster.next_call_time("ada", from: 1601) == 1601
-  expect roster.next_call_time("ben", from: 1200) == 1200
-}
-
-test "the next call time isn't in the part of a rest that came before a restart" {
-  var roster = sample_roster()
-  _ = call(edit roster, at: 1300)
-  expect roster.next_call_time("ada", from: each(999, 1100, 1300, 1600)) == 1900
-}
-
-test "the next call time isn't in a rest that has been replaced or followed" {
-  var roster = sample_roster()
-  (start, next) = each((2400, 1600), (1600, 2200), (1300, 1900))
-  roster.start_rest("ada", start, minimum: 600)
-  expect roster.next_call_time("ada", from: 1100) == next
-}
-
-test "a member can be called between two replaced rests, but not in either" {
-  var roster = sample_roster()
-  roster.start_rest("ada", start: 1599, minimum: 600)
-  roster.start_rest("ada", start: 2400, minimum: 600)
-  roster.start_rest("ada", start: 2430, minimum: 600)
-  expect call(edit roster, at: each(1000, 1598)) fails :out_of_order(1599)
-  expect call(edit roster, at: each(2400, 2429)) fails :out_of_order(2430)
-  expect roster.next_call_time("ada", from: 2400) == 3030
-  expect not call(edit roster, at: each(2199, 2399)).was_in_rest
-}
-
-test "the next call time is after a whole run of back-to-back rests" {
-  var roster = sample_roster()
-  for start in [1600, 2200, 2500] { roster.start_rest("ada", start, minimum: 600) }
-  expect roster.next_call_time("ada", from: each(1000, 1600, 2200)) == 3100
 }
