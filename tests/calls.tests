@@ -1,4 +1,5 @@
 // Placing a call: which rests it restarts, and which minutes are out of order.
+// crew_rest.tests has the refusals of one that's before the last call or out of range.
 import crew_rest { Call, Outcome, Report }
 import ./helpers { call, listed, roster_with, sample_roster }
 

@@ -1,4 +1,5 @@
 // Entering rests: when one is added, when it replaces another, and when it's refused.
+// crew_rest.tests has the refusals of one that's earlier, shorter, empty or out of range.
 import crew_rest { Minute, Report }
 import ./helpers { Event, call, listed, roster_with, sample_roster }
 
