@@ -11,6 +11,14 @@ test "a rest can be moved later, made longer, or followed by a shorter one" {
   expect roster.earliest_duty("ada") == duty
 }
 
+test "a restarted rest can be replaced, but not by a shorter one" {
+  var roster = roster_with([(1000, 600)])
+  _ = call(edit roster, at: 1500)
+  expect roster.start_rest("ada", 1599, 599) fails :would_shorten_rest(_)
+  roster.start_rest("ada", 1599, 600)
+  expect listed(roster) == [(1599, 600)]
+}
+
 test "rests can be entered in any order, and one can only replace a single other" {
   var roster = roster_with([(3000, 600), (1000, 600), (1600, 300)])
   expect listed(roster) == [(1000, 600), (1600, 300), (3000, 600)]

@@ -67,12 +67,16 @@ test "a call at the first or last minute that can be counted is struck like any 
   expect roster.next_call_time("ada", from: Int.min_value()) == Int.min_value()
 }
 
-test "an open call has to be settled before it's struck" {
-  var roster = roster_with([])
-  placed = roster.place_call("ada", at: 170_000)
-  expect roster.strike_call("ada", at: 170_000) fails :call_not_settled
+test "an open call has to be settled before it's struck, and its restart stands until then" {
+  (rests, at, duty): (List<(Int, Int)>, Int, Int?) =
+    each(([], 170_000, none), ([(1000, 600)], 1570, 2170))
+  var roster = roster_with(rests)
+  placed = roster.place_call("ada", at)
+  expect roster.strike_call("ada", at) fails :call_not_settled
+  duty_while_open = roster.earliest_duty("ada") catch e { panic("{e}") }
   _ = roster.settle(take placed, :timed_out)
-  expect roster.strike_call("ada", at: 170_000).outcome == :timed_out
+  expect duty_while_open == duty
+  expect roster.strike_call("ada", at).outcome == :timed_out
 }
 
 test "an open call can still be settled after a later one has been struck" {

@@ -38,14 +38,9 @@ test "of two calls at one minute in a rest, the first keeps the restart until it
   }
 }
 
-test "a restart stands while its call is open, and its minutes are free once that's struck" {
+test "the minutes that a call had added are free once it's struck" {
   var roster = roster_with([(1000, 600)])
-  placed = roster.place_call("ada", at: 1570)
-  expect roster.strike_call("ada", at: 1570) fails :call_not_settled
-  duty = roster.earliest_duty("ada") catch e { panic("{e}") }
-  _ = roster.settle(take placed, :timed_out)
-  expect duty == 2170
-
+  _ = call(edit roster, at: 1570)
   _ = roster.strike_call("ada", at: 1570)
   expect roster.next_call_time("ada", from: 1100) == 1600
   expect roster.next_duty_time("ada", from: 1100, length: 480) == 1600
@@ -60,22 +55,15 @@ test "a restart is undone at either end of the minutes that can be counted" {
   expect listed(roster) == [(start, 600)]
 }
 
-test "a rest that only overlapped what the call had added stays beside the one that goes back" {
-  var roster = roster_with([(1000, 600)])
-  _ = call(edit roster, at: 1200)
-  start = each(1600, 1799, 1800)
-  roster.start_rest("ada", start, 600)
-  _ = roster.strike_call("ada", at: 1200)
-  expect listed(roster) == [(1000, 600), (start, 600)]
-}
-
 test "a rest that was added after the struck call stays, and the restarted one goes back" {
   var roster = roster_with([(1000, 600)])
-  _ = call(edit roster, at: 1500)
-  roster.start_rest("ada", 1600, 600)
-  _ = roster.strike_call("ada", at: 1500)
-  expect listed(roster) == [(1000, 600), (1600, 600)]
-  expect call(edit roster, at: 1200) is Report { was_in_rest: true, earliest_duty: some(2200), .. }
+  (at, start) = each((1200, 1600), (1200, 1799), (1200, 1800), (1500, 1600))
+  _ = call(edit roster, at)
+  roster.start_rest("ada", start, 600)
+  _ = roster.strike_call("ada", at)
+  expect listed(roster) == [(1000, 600), (start, 600)]
+  report = call(edit roster, at: 1200)
+  expect report.was_in_rest and report.earliest_duty == start + 600
 }
 
 test "a call that moved two rests can be struck, whatever was entered after them" {
@@ -86,27 +74,19 @@ test "a call that moved two rests can be struck, whatever was entered after them
   expect listed(roster) == [(1500, 600), (1700, 100), (1850, 600)]
 }
 
-test "a strike leaves a rest that the office has put back, even to where the call had left it" {
+test "a rest that was replaced after the struck call stays, even where the call had left it" {
   var roster = roster_with([(1000, 600)])
-  _ = call(edit roster, at: 1200)
-  start = each(1200, 1599)
+  (at, start, given_up) = each((1200, 1200, 1199), (1200, 1599, 1200), (1500, 1599, 1200))
+  _ = call(edit roster, at)
+  last_start = each(start, start + 599)
   roster.start_rest("ada", start, 600)
-  if each(false, true) { roster.start_rest("ada", start + 599, 600) }
-  rests = listed(roster)
-  _ = roster.strike_call("ada", at: 1200)
-  expect listed(roster) == rests
-  expect roster.next_call_time("ada", from: 999) == 999
-}
+  if last_start != start { roster.start_rest("ada", last_start, 600) }
+  expect listed(roster) == [(last_start, 600)]
 
-test "a rest that was replaced after the struck call stays as entered" {
-  var roster = roster_with([(1000, 600)])
-  _ = call(edit roster, at: 1500)
-  expect roster.start_rest("ada", 1599, 599) fails :would_shorten_rest(_)
-  roster.start_rest("ada", 1599, 600)
-  expect listed(roster) == [(1599, 600)]
-  _ = roster.strike_call("ada", at: 1500)
-  expect listed(roster) == [(1599, 600)]
-  expect call(edit roster, at: 1200) fails :out_of_order(1599)
+  _ = roster.strike_call("ada", at)
+  expect listed(roster) == [(last_start, 600)]
+  expect roster.next_call_time("ada", from: 999) == 999
+  expect call(edit roster, at: given_up) fails :out_of_order(last_start)
 }
 
 test "a rest that's put back stays so, however many of its restarts are struck" {
