@@ -71,6 +71,29 @@ test "two calls can be placed in the same minute" {
   expect call(edit roster, at: 1200) == call(edit roster, at: 1200)
 }
 
+test "a late call is refused, but counts once the later one has been struck" {
+  var roster = roster_with([(1000, 600)])
+  expect not call(edit roster, at: 1700).was_in_rest
+  expect call(edit roster, at: 1200) fails :out_of_order(1700)
+  expect roster.earliest_duty("ada") == 1600
+
+  _ = roster.strike_call("ada", at: 1700)
+  expect call(edit roster, at: 1200).was_in_rest
+  expect call(edit roster, at: 1700) is Report { was_in_rest: true, earliest_duty: some(2300), .. }
+  expect listed(roster) == [(1700, 600)]
+}
+
+test "a call stays outside a rest that's then entered from its minute, unless it's placed again" {
+  var roster = roster_with([])
+  _ = call(edit roster, at: 1000)
+  roster.start_rest("ada", 1000, 600)
+  expect roster.calls("ada") == [Call { at: 1000, was_in_rest: false, outcome: :accepted }]
+
+  _ = roster.strike_call("ada", at: 1000)
+  expect call(edit roster, at: 1000) is Report { was_in_rest: true, earliest_duty: some(1600), .. }
+  expect listed(roster) == [(1000, 600)]
+}
+
 test "a call in a rest that has been replaced isn't passed as harmless" {
   var roster = sample_roster()
   roster.start_rest("ada", start: 1300, minimum: 600)

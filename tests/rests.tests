@@ -32,6 +32,16 @@ test "rests can be entered in any order, and one can only replace a single other
   expect listed(roster) == [(1000, 600), (1600, 300), (3100, 600)]
 }
 
+test "a rest is checked for its minimum, its range, its time order and then its overlaps" {
+  var roster = roster_with([(1000, 600), (1700, 480)])
+  _ = call(edit roster, at: 1500)
+  expect roster.start_rest("ada", 1400, 0) fails :minimum_not_positive
+  expect roster.start_rest("ada", 1400, Int.max_value()) fails :time_out_of_range
+  expect roster.start_rest("ada", 1400, 600) fails :out_of_order(1500)
+  expect roster.start_rest("ada", 1500, 600) fails :overlaps_several_rests
+  expect listed(roster) == [(1500, 600), (1700, 480)]
+}
+
 test "the next rest is added, though a restart has run into its time" {
   var roster = roster_with([(1000, 600)])
   _ = call(edit roster, at: 1500)

@@ -50,3 +50,17 @@ test "a rest that a call has restarted can't be withdrawn by giving an earlier m
   expect roster.withdraw_rest("ada", start: 1750, now: 999) fails :out_of_order(1750)
   expect roster.withdraw_rest("ada", start: 1750, now: 1750) fails :rest_has_begun
 }
+
+test "a rest that a call moved onto another's start bars a withdrawal, until that call is struck" {
+  var roster = roster_with([(1000, 600)])
+  for at in [1500, 1700] { _ = call(edit roster, at) }
+  roster.start_rest("ada", 1700, 100)
+  expect listed(roster) == [(1700, 600), (1700, 100)]
+  expect roster.withdraw_rest("ada", start: 1700, now: 1699) fails :out_of_order(1700)
+  expect roster.withdraw_rest("ada", start: 1700, now: 1700) fails :rest_has_begun
+
+  _ = roster.strike_call("ada", at: 1700)
+  expect listed(roster) == [(1500, 600), (1700, 100)]
+  roster.withdraw_rest("ada", start: 1700, now: 1699)
+  expect listed(roster) == [(1500, 600)]
+}
