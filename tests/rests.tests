@@ -58,11 +58,12 @@ test "the next rest doesn't replace the one under way, which a call still restar
   expect listed(roster) == [(1800, 600), (2000, 600)]
 }
 
-test "a shorter rest that overlaps an unfinished one doesn't cut what a call restarts" {
+test "a shorter rest in minutes that a call added stands beside the longer, which still restarts" {
   var roster = sample_roster()
   _ = call(edit roster, at: 1500)  // Ada is now owed 600 minutes, until minute 2100.
   (start, minimum) = each((1700, 480), (2099, 1))
-  roster.start_rest("ada", start, minimum) catch _ {}
+  roster.start_rest("ada", start, minimum)
+  expect listed(roster) == [(1500, 600), (start, minimum)]
   expect call(edit roster, at: 2099).earliest_duty == 2699
 }
 
