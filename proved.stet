@@ -65,20 +65,31 @@ fn could_withdraw(step: Step, name: Str, start: Minute) -> Bool {
     and now < start <= present_start
 }
 
-// Takes the step, and says whether the member is still owed the rest. They may not be if it's
-// withdrawn before it begins, or if no call is left at its start after a strike there.
-fn is_owed_after(edit roster: Roster, step: Step, name: Str, rest: Rest) -> Bool {
-  proved require roster.still_has(name, rest)
+// Says whether the step, which has been taken, struck the member's only call at that minute.
+fn struck_only_call(roster: Roster, step: Step, name: Str, at: Minute) -> Bool {
+  step is :strike_call(member, struck_at)
+    and member == name
+    and struck_at == at
+    and not roster.calls(name).any(call => call.at == at)
+}
 
-  claim succeeds and if result { roster.still_has(name, rest) }
-
-  if could_withdraw(step, name, rest.start) { return false }
-  take_step(edit roster, step) catch _ { return true }
-  if step is :strike_call(member, at) and member == name and at == rest.start {
-    return roster.calls(name).any(call => call.at == at)
-  }
-
-  true
+// Tries each way to disturb the member at a minute, and says whether the roster protected it. The
+// minute isn't given as the time to call them, and no duty is fitted over it. A call then is either
+// refused, or is reported as in rest and leaves them at least `minimum` minutes before duty.
+fn probe_protection(
+  edit roster: Roster,
+  name: Str,
+  at: Minute,
+  minimum: Int,
+  from: Minute,
+  length: Int,
+) -> Bool {
+  if roster.next_call_time(name, from) == at { return false }
+  duty: Minute? = roster.next_duty_time(name, from, length) catch _ { none }
+  if duty is some(first) and first <= at < first + length { return false }
+  call = roster.place_call(name, at) catch _ { return true }
+  report = roster.settle(take call, :timed_out)
+  report.was_in_rest and report.earliest_duty is some(end) and i128(end) - at >= minimum
 }
 
 // A call can always be settled, whatever happens to the roster while the phone rings, and its
@@ -98,58 +109,9 @@ pub fn settle_later(edit roster: Roster, name: Str, at: Minute, meanwhile: [Step
   roster.settle(take call, :timed_out).was_in_rest == was_resting
 }
 
-// Once a minute has been part of a member's rest, it's never given as the time to call them, and a
-// call at that minute is never reported as harmless, for as long as they're owed that rest.
-pub fn once_protected(
-  edit roster: Roster,
-  name: Str,
-  index: Size,
-  at: Minute,
-  since: [Step],
-  from: Minute,
-) -> Bool {
-  claim succeeds and result
-
-  rest = (roster.rests(name) catch _ { return true }).get(index) else return true
-  if not rest.protects(at) { return true }
-  for step in since {
-    invariant roster.still_has(name, rest)
-
-    if not is_owed_after(edit roster, step, name, rest) { return true }
-  }
-
-  if roster.next_call_time(name, from) == at { return false }
-  call = roster.place_call(name, at) catch _ { return true }
-  roster.settle(take call, :timed_out).was_in_rest
-}
-
-// A call at a minute that was ever part of a member's rest leaves them at least that rest's minimum
-// before duty, for as long as they're owed that rest.
-pub fn minimum_is_kept(
-  edit roster: Roster,
-  name: Str,
-  index: Size,
-  at: Minute,
-  since: [Step],
-) -> Bool {
-  claim succeeds and result
-
-  rest = (roster.rests(name) catch _ { return true }).get(index) else return true
-  if not rest.protects(at) { return true }
-  for step in since {
-    invariant roster.still_has(name, rest)
-
-    if not is_owed_after(edit roster, step, name, rest) { return true }
-  }
-
-  call = roster.place_call(name, at) catch _ { return true }
-  duty = roster.settle(take call, :timed_out).earliest_duty else return false
-  i128(duty) - at >= rest.minimum
-}
-
-// No duty is ever fitted over a minute that was part of a member's rest, for as long as they're
-// owed that rest.
-pub fn no_duty_in_rest(
+// A minute that a rest has protected stays protected, for as long as the member is owed that rest.
+// They may not be if it's withdrawn before it begins, or a strike leaves no call at its start.
+pub fn protected_minute_stays(
   edit roster: Roster,
   name: Str,
   index: Size,
@@ -163,15 +125,18 @@ pub fn no_duty_in_rest(
   rest = (roster.rests(name) catch _ { return true }).get(index) else return true
   if not rest.protects(at) { return true }
   for step in since {
-    if not is_owed_after(edit roster, step, name, rest) { return true }
+    invariant roster.still_has(name, rest)
+
+    if could_withdraw(step, name, rest.start) { return true }
+    take_step(edit roster, step) catch _ { continue }
+    if struck_only_call(roster, step, name, rest.start) { return true }
   }
 
-  start = roster.next_duty_time(name, from, length) catch _ { return true }
-  at < start or at >= start + length
+  probe_protection(edit roster, name, at, rest.minimum, from, length)
 }
 
-// No strike takes away a minute of a rest that the office entered. Unless the rest is withdrawn
-// before it begins, that minute is never offered, and a call then is never reported as harmless.
+// A minute of a rest that the office entered stays protected whatever is struck, unless the rest is
+// withdrawn before it begins.
 pub fn entered_rest_stays(
   edit roster: Roster,
   name: Str,
@@ -193,12 +158,7 @@ pub fn entered_rest_stays(
     take_step(edit roster, step) catch _ { continue }
   }
 
-  if roster.next_call_time(name, from) == at { return false }
-  duty: Minute? = roster.next_duty_time(name, from, length) catch _ { none }
-  if duty is some(first) and first <= at < first + length { return false }
-  call = roster.place_call(name, at) catch _ { return true }
-  report = roster.settle(take call, :timed_out)
-  report.was_in_rest and report.earliest_duty is some(end) and i128(end) - at >= minimum
+  probe_protection(edit roster, name, at, minimum, from, length)
 }
 
 // Once a member has been called in a rest, no later request takes that rest from them or ends it
@@ -221,28 +181,27 @@ pub fn begun_rest_stays(
   for step in since {
     invariant roster.still_has(name, restarted) and roster.has_logged(name, place, at)
 
-    if not is_logged_after(edit roster, step, name, restarted, place) { return true }
+    take_step_since_restart(edit roster, step, name, restarted, place)
+    if roster.calls(name).size <= place { return true }
   }
 
   duty = roster.next_duty_time(name, from: at, length: 1) catch _ { return true }
   i128(duty) - at >= rest.minimum
 }
 
-// Takes the step, and says whether the call that restarted the rest is still at its place in the
-// log.
-fn is_logged_after(edit roster: Roster, step: Step, name: Str, rest: Rest, place: Size) -> Bool {
+// Takes the step, if it's accepted. The rest stays while the call that restarted it is in the log.
+fn take_step_since_restart(edit roster: Roster, step: Step, name: Str, rest: Rest, place: Size) {
   proved require roster.still_has(name, rest) and roster.has_logged(name, place, rest.start)
 
   claim succeeds
-  claim if succeeds and result { roster.has_logged(name, place, rest.start) }
-  claim if succeeds and result { roster.still_has(name, rest) }
+  claim if roster.calls(name).size > place { roster.has_logged(name, place, rest.start) }
+  claim if roster.calls(name).size > place { roster.still_has(name, rest) }
 
   prove roster.has_call_since(name, rest.start)
-  take_step(edit roster, step) catch _ { return true }
-  if roster.calls(name).size <= place { return false }
+  take_step(edit roster, step) catch _ { return }
+  if roster.calls(name).size <= place { return }
   prove roster.has_logged(name, place, rest.start) by { cases step }
   prove roster.still_has(name, rest) by { cases step }
-  true
 }
 
 // A call that has just been settled can always be struck, whatever it restarted. The member's whole
