@@ -218,8 +218,6 @@ pub fn strike_at_once(edit roster: Roster, name: Str, at: Minute, outcome: Outco
   struck == Call { at, was_in_rest: report.was_in_rest, outcome }
 }
 
-pub type Plan = start_rest(Minute, Int) | withdraw_rest(Minute, Minute)
-
 // One roster gets a call and its twin doesn't, and then the twin gets each rest and withdrawal that
 // the first accepts. The call can then be struck, and the member is the same in both.
 pub fn as_if_never_placed(
@@ -228,20 +226,17 @@ pub fn as_if_never_placed(
   name: Str,
   at: Minute,
   outcome: Outcome,
-  since: [Plan],
+  since: [Step],
 ) -> ProofOnly<Bool> {
   proved require roster.has_same_history(name, twin)
 
   claim result
 
   call_in_one(edit roster, twin, name, at, outcome) catch _ { return proof_only(true) }
-  for plan in since {
+  for step in since {
     invariant roster.is_one_call_ahead(name, twin, at)
 
-    match plan {
-      :start_rest(start, minimum) => enter_in_both(edit roster, edit twin, name, at, start, minimum)
-      :withdraw_rest(start, now) => withdraw_in_both(edit roster, edit twin, name, at, start, now)
-    }
+    plan_in_both(edit roster, edit twin, step, name, at)
   }
 
   _ = roster.strike_call(name, at) catch _ { return proof_only(false) }
@@ -257,36 +252,15 @@ fn call_in_one(edit roster: Roster, twin: Roster, name: Str, at: Minute, outcome
   _ = roster.settle(take call, outcome)
 }
 
-fn enter_in_both(
-  edit roster: Roster,
-  edit twin: Roster,
-  name: Str,
-  at: Minute,
-  start: Minute,
-  minimum: Int,
-) {
+// If the step enters or withdraws a rest, and the roster accepts it, the twin gets it too.
+fn plan_in_both(edit roster: Roster, edit twin: Roster, step: Step, name: Str, at: Minute) {
   proved require roster.is_one_call_ahead(name, twin, at)
 
-  claim roster.is_one_call_ahead(name, twin, at)
+  claim roster.is_one_call_ahead(name, twin, at) by { cases step }
 
-  roster.start_rest(name, start, minimum) catch _ { return }
-  twin.start_rest(name, start, minimum) catch _ { return }
-}
-
-fn withdraw_in_both(
-  edit roster: Roster,
-  edit twin: Roster,
-  name: Str,
-  at: Minute,
-  start: Minute,
-  now: Minute,
-) {
-  proved require roster.is_one_call_ahead(name, twin, at)
-
-  claim roster.is_one_call_ahead(name, twin, at)
-
-  roster.withdraw_rest(name, start, now) catch _ { return }
-  twin.withdraw_rest(name, start, now) catch _ { return }
+  if step is not :start_rest(_, _, _) | :withdraw_rest(_, _, _) { return }
+  take_step(edit roster, step) catch _ { return }
+  take_step(edit twin, step) catch _ { return }
 }
 
 pub data Ring { name: Text, at: Minute, outcome: Outcome }
