@@ -583,7 +583,7 @@ spec fn Member.keeps_calls_of(self, before: Member) -> Bool {
   }
 }
 
-internal spec fn Roster.logged(self, call: PlacedCall) -> Call {
+internal spec fn Roster.log_entry_for(self, call: PlacedCall) -> Call {
   require @is_waiting_for(call)
 
   @members[call.member].calls[call.index]
@@ -610,7 +610,7 @@ internal spec fn Roster.is_clear_at(self, name: Str, at: Minute) -> Bool {
   @members.get(name) is some(member) and member.schedule.is_clear(at, at + 1)
 }
 
-internal spec fn Roster.has_logged(self, name: Str, index: Int, at: Minute) -> Bool {
+internal spec fn Roster.has_call_at(self, name: Str, index: Int, at: Minute) -> Bool {
   @members.get(name) is some(member)
     and 0 <= index < member.calls.size
     and member.calls[index].at == at
