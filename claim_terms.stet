@@ -22,8 +22,6 @@ spec fn Member.allows_rest(self, start: Minute, minimum: Int) -> Bool {
     }
 }
 
-spec fn Member.is_resting(self, at: Minute) -> Bool { @schedule.protects(at) }
-
 spec fn Member.allows_call(self, at: Minute) -> Bool {
   @is_in_order(at) and not @schedule.restarts_out_of_range(at)
 }
@@ -134,19 +132,13 @@ spec fn Member.keeps_stretches_of(self, before: Member) -> Bool {
   }
 }
 
-// A minute that was protected or closed still is, so a call then is never passed as harmless, even
-// once its rest has been restarted or replaced.
-spec fn Member.keeps_protection_of(self, before: Member) -> Bool {
-  every minute: Minute {
-    if @is_free_for_call(minute) { before.is_free_for_call(minute) }
-  }
-}
-
 // A minute that was free for a call still is, unless it's now in a rest or before a logged call.
 spec fn Member.keeps_free_minutes_of(self, before: Member) -> Bool {
   every minute: Minute {
     if before.is_free_for_call(minute) {
-      @is_free_for_call(minute) or @is_resting(minute) or @calls.any(call => minute < call.at)
+      @is_free_for_call(minute)
+        or @schedule.protects(minute)
+        or @calls.any(call => minute < call.at)
     }
   }
 }

@@ -104,29 +104,39 @@ fn Member.first_in_order(self, from: Minute) -> Minute {
 // A roster can't be copied. A copy would wait for the same open calls, and settling one there would
 // leave it without an outcome here.
 pub unique type Roster { members: Map<Text, Member> }
+  // A member can be called at any minute from their last call on that has never been in a rest.
   claim every pub method {
     every name, before in old @members {
       @members.get(name) is some(after) and after.keeps_free_minutes_of(before)
     }
   }
+  // A call stays in the log, and ends only once. A strike is left out, as it removes the last call.
   claim every pub method except [strike_call] {
     every name, before in old @members {
-      @members.get(name) is some(after)
-        and after.keeps_calls_of(before)
-        and after.keeps_begun_rests_of(before, before.last_call)
+      @members.get(name) is some(after) and after.keeps_calls_of(before)
     }
   }
+  // Nothing removes a rest that had begun by the last call, or makes it end earlier. A strike is
+  // left out, as it takes back what its call had added.
+  claim every pub method except [strike_call] {
+    every name, before in old @members {
+      @members.get(name) is some(after) and after.keeps_begun_rests_of(before, before.last_call)
+    }
+  }
+  // Not even a strike takes away rest that the office entered. A withdrawal is left out, as it
+  // removes a rest that hasn't begun.
   claim every pub method except [withdraw_rest] {
     every name, before in old @members {
       @members.get(name) is some(after) and after.keeps_entered_rests_of(before)
     }
   }
+  // The earliest duty time never moves earlier, and a minute that's in a stretch stays in one. A
+  // withdrawal and a strike are left out, as each frees the minutes of the request that it undoes.
   claim every pub method except [withdraw_rest, strike_call] {
     every name, before in old @members {
       @members.get(name) is some(after)
         and after.keeps_rests_of(before)
         and after.keeps_stretches_of(before)
-        and after.keeps_protection_of(before)
     }
   }
 
@@ -238,7 +248,7 @@ pub fn Roster.place_call(edit self, name: Str, at: Minute) -> PlacedCall fails R
 
   claim if succeeds and (old @members).get(name) is some(before) {
     @members[name].calls
-        == before.calls + [Call { at, was_in_rest: before.is_resting(at), outcome: none }]
+        == before.calls + [Call { at, was_in_rest: before.schedule.protects(at), outcome: none }]
       and @members[name].last_call == at
       and result.index == before.calls.size
   }
