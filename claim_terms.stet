@@ -2,8 +2,12 @@
 
 part of crew_rest
 
+spec fn Member.has_call_after(self, minute: Minute) -> Bool {
+  @calls.last() is some(last) and minute < last.at
+}
+
 spec fn Member.is_in_order(self, at: Minute) -> Bool {
-  at >= @last_call and not @schedule.closes(at)
+  not @has_call_after(at) and not @schedule.closes(at)
 }
 
 spec fn Member.is_first_in_order(self, at: Minute, from: Minute) -> Bool {
@@ -27,7 +31,7 @@ spec fn Member.allows_call(self, at: Minute) -> Bool {
 }
 
 spec fn Member.allows_withdrawal(self, start: Minute, now: Minute) -> Bool {
-  now >= @last_call
+  not @has_call_after(now)
     and any entry in @schedule.entries { entry.rest.start == start and now < entry.first_start }
 }
 
@@ -81,7 +85,7 @@ spec fn Member.has_reason_to_refuse_withdrawal(
 ) -> Bool {
   match reason {
     :no_such_rest => @schedule.entries.all(entry => entry.rest.start != start)
-    :out_of_order(earliest) => earliest == @last_call and now < earliest
+    :out_of_order(earliest) => @calls.last()?.at == earliest and now < earliest
     :rest_has_begun =>
       @schedule.entries.any(entry => entry.rest.start == start and entry.first_start <= now)
     else => false
@@ -98,7 +102,7 @@ spec fn Member.has_reason_to_refuse_strike(self, reason: Refusal, at: Minute) ->
 }
 
 spec fn Member.is_free_for_call(self, at: Minute) -> Bool {
-  at >= @last_call and not @schedule.has_in_stretch(at)
+  not @has_call_after(at) and not @schedule.has_in_stretch(at)
 }
 
 // The log has an unsettled call at this one's place and minute.

@@ -73,13 +73,8 @@ fn replacing(rest: Rest) -> Text {
   "the new rest would replace the one from {rest.start} to {rest.end()}"
 }
 
-type Member {
-  schedule: Schedule = Schedule.new(),
-  calls: List<Call> = [],
-  last_call: Minute = Int.min_value(),
-}
-  claim every call in @calls { call.at <= @last_call }
-  claim @last_call == (@calls.last()?.at else Int.min_value())
+type Member { schedule: Schedule = Schedule.new(), calls: List<Call> = [] }
+  // The log is in time order.
   claim every index, call in @calls {
     every earlier in 0..index { @calls[earlier].at <= call.at }
   }
@@ -92,13 +87,18 @@ type Member {
     entry.rest.start == entry.entered_start or any call in @calls { call.at == entry.rest.start }
   }
 
+// Returns the first minute, at or after `from`, that isn't before a logged call.
+fn Member.first_since_calls(self, from: Minute) -> Minute {
+  if @calls.last() is some(last) { max(from, last.at) } else { from }
+}
+
 // Returns the first minute, at or after `from`, at which a call or a rest can be added. One that's
 // before the last call could change whether that was in rest, after it has been reported. A call
 // in a stretch that no rest protects any more would have no rest to restart.
 fn Member.first_in_order(self, from: Minute) -> Minute {
   claim @is_first_in_order(result, from)
 
-  @schedule.first_open(max(from, @last_call))
+  @schedule.first_open(@first_since_calls(from))
 }
 
 // A roster can't be copied. A copy would wait for the same open calls, and settling one there would
@@ -120,7 +120,8 @@ pub unique type Roster { members: Map<Text, Member> }
   // left out, as it takes back what its call had added.
   claim every pub method except [strike_call] {
     every name, before in old @members {
-      @members.get(name) is some(after) and after.keeps_begun_rests_of(before, before.last_call)
+      @members.get(name) is some(after)
+        and every call in before.calls { after.keeps_begun_rests_of(before, call.at) }
     }
   }
   // Not even a strike takes away rest that the office entered. A withdrawal is left out, as it
@@ -233,7 +234,8 @@ pub fn Roster.withdraw_rest(edit self, name: Str, start: Minute, now: Minute) fa
 
   edit member = @members.get(name) else fail :unknown_member
   index = member.schedule.find(start) else fail :no_such_rest
-  if now < member.last_call { fail :out_of_order(member.last_call) }
+  earliest = member.first_since_calls(now)
+  if now < earliest { fail :out_of_order(earliest) }
   if member.schedule.entries[index].first_start <= now { fail :rest_has_begun }
   member.schedule.remove(index)
 }
@@ -249,7 +251,6 @@ pub fn Roster.place_call(edit self, name: Str, at: Minute) -> PlacedCall fails R
   claim if succeeds and (old @members).get(name) is some(before) {
     @members[name].calls
         == before.calls + [Call { at, was_in_rest: before.schedule.protects(at), outcome: none }]
-      and @members[name].last_call == at
       and result.index == before.calls.size
   }
 
@@ -274,7 +275,6 @@ pub fn Roster.place_call(edit self, name: Str, at: Minute) -> PlacedCall fails R
   if at < earliest { fail :out_of_order(earliest) }
   was_in_rest = member.schedule.restart(at) else fail :time_out_of_range
   index = member.calls.size
-  member.last_call = at
   member.calls.push(Call { at, was_in_rest, outcome: none })
   PlacedCall { member: name, at, index }
 }
@@ -336,7 +336,11 @@ pub fn Roster.strike_call(edit self, name: Str, at: Minute) -> Call fails Refusa
   claim if succeeds and (old @members).get(name) is some(before) {
     result.at == at
       and before.calls == @members[name].calls + [result]
-      and @members[name].schedule.is_undoing_of(before.schedule, at, @members[name].last_call)
+      and @members[name].schedule.is_undoing_of(
+        before.schedule,
+        at,
+        @members[name].calls.last()?.at,
+      )
   }
 
   // The reason that's given for a refusal is true.
@@ -356,8 +360,7 @@ pub fn Roster.strike_call(edit self, name: Str, at: Minute) -> Call fails Refusa
   if call.at != at { fail :no_such_call }
   if call.outcome is none { fail :call_not_settled }
   member.calls.truncate(member.calls.size - 1)
-  member.last_call = member.calls.last()?.at else Int.min_value()
-  member.schedule.undo_restart(at, previous_call: member.last_call)
+  member.schedule.undo_restart(at, previous_call: member.calls.last()?.at)
   call
 }
 
@@ -434,5 +437,5 @@ pub fn Roster.next_call_time(self, name: Str, from: Minute) -> Minute fails Refu
   }
 
   member = @members.get(name) else fail :unknown_member
-  member.schedule.first_gap(max(from, member.last_call), length: 1)
+  member.schedule.first_gap(member.first_since_calls(from), length: 1)
 }

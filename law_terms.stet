@@ -37,7 +37,7 @@ internal spec fn Roster.has_call_at(self, name: Str, index: Int, at: Minute) -> 
 }
 
 internal spec fn Roster.has_call_since(self, name: Str, at: Minute) -> Bool {
-  @members.get(name) is some(member) and member.last_call >= at
+  @members.get(name) is some(member) and member.calls.last() is some(last) and last.at >= at
 }
 
 // The member has the same rests, stretches and calls in both, so the same minutes are in order.
@@ -46,7 +46,6 @@ internal spec fn Roster.has_same_history(self, name: Str, other: Roster) -> Bool
     and other.members.get(name) is some(same)
     and member.schedule.entries == same.schedule.entries
     and member.calls == same.calls
-    and member.last_call == same.last_call
 }
 
 // The member has one more settled call here than in the other roster, at the given minute. Their
@@ -57,6 +56,7 @@ internal spec fn Roster.is_one_call_ahead(self, name: Str, other: Roster, at: Mi
     and member.calls.size == twin.calls.size + 1
     and member.calls[..twin.calls.size] == twin.calls
     and member.calls[twin.calls.size].outcome is not none
-    and twin.last_call <= at == member.last_call
+    and member.calls[twin.calls.size].at == at
+    and not twin.has_call_after(at)
     and member.schedule.is_restart_of(twin.schedule, at)
 }

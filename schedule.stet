@@ -142,8 +142,8 @@ internal fn Schedule.restart(edit self, at: Minute) -> Bool? {
 // Undoes the restarts of the last call, which was at `at`. No call is ever in the middle of a rest,
 // so a rest that this one moved had started at the previous call, or as entered if that's later. A
 // rest that has been entered since the call starts as entered, and so stays.
-internal fn Schedule.undo_restart(edit self, at: Minute, previous_call: Minute) {
-  proved require previous_call <= at
+internal fn Schedule.undo_restart(edit self, at: Minute, previous_call: Minute?) {
+  proved require if previous_call is some(previous) { previous <= at }
 
   claim @is_undoing_of(old self, at, previous_call)
 
@@ -151,8 +151,8 @@ internal fn Schedule.undo_restart(edit self, at: Minute, previous_call: Minute) 
   for index in low..high {
     entry = @entries[index]
     if entry.rest.start != at { continue }
-    rest = entry.rest.moved_back_to(max(entry.entered_start, previous_call))
-    @entries[index] = Entry { ..entry, rest }
+    start = max(entry.entered_start, previous_call else entry.entered_start)
+    @entries[index] = Entry { ..entry, rest: entry.rest.moved_back_to(start) }
   }
 
   update_reach(edit @reach, @entries, low, high)
@@ -316,20 +316,26 @@ internal spec fn Schedule.is_restart_of(self, before: Schedule, at: Int) -> Bool
   }
 }
 
-// Each rest that started at the minute now starts as entered or at the previous call, whichever is
-// later. No other has moved.
+// Each rest that started at the minute now starts as entered, or at the previous call if there is
+// one and it's later. No other has moved.
 internal spec fn Schedule.is_undoing_of(
   self,
   before: Schedule,
   at: Int,
-  previous_call: Int,
+  previous_call: Minute?,
 ) -> Bool {
   @entries.size == before.entries.size and every index, was in before.entries {
     @entries[index].first_start == was.first_start
       and @entries[index].entered_start == was.entered_start
       and @entries[index].rest.minimum == was.rest.minimum
       and @entries[index].rest.start
-        == if was.rest.start == at { max(was.entered_start, previous_call) } else { was.rest.start }
+        == if was.rest.start != at {
+          was.rest.start
+        } else if previous_call is some(previous) {
+          max(was.entered_start, previous)
+        } else {
+          was.entered_start
+        }
   }
 }
 

@@ -86,7 +86,7 @@ test "undoing a restart lets searches skip the rests that it had run past" {
   var schedule = schedule_of([(1000, 600), (1700, 10), (1800, 10), (3000, 600)])
   _ = schedule.restart(1500)
   expect schedule.reach == [2100, 2100, 2100, 3600]
-  schedule.undo_restart(1500, previous_call: 0)
+  schedule.undo_restart(1500, previous_call: each(0, none))
   expect schedule.reach == [1600, 1710, 1810, 3600]
 }
 
