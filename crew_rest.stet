@@ -273,7 +273,12 @@ pub fn Roster.place_call(edit self, name: Str, at: Minute) -> PlacedCall fails R
   edit member = @members.get(name) else fail :unknown_member
   earliest = member.first_in_order(at)
   if at < earliest { fail :out_of_order(earliest) }
-  was_in_rest = member.schedule.restart(at) else fail :time_out_of_range
+  was_in_rest = match member.schedule.restart(at) {
+    :outside_rest => false
+    :restarted => true
+    :out_of_range => fail :time_out_of_range
+  }
+
   index = member.calls.size
   member.calls.push(Call { at, was_in_rest, outcome: none })
   PlacedCall { member: name, at, index }

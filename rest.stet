@@ -31,14 +31,24 @@ pub fn Rest.protects(self, at: Minute) -> Bool {
   @start <= at < @end()
 }
 
-// Returns the rest as a call leaves it, or none if it would end later than an Int can say.
-internal fn Rest.after_call(self, at: Minute) -> Rest? {
-  claim (result is none) == (@protects(at) and at + @minimum > Int.max_value())
-  claim if result is some(rest) {
-    if @protects(at) { rest.start == at and rest.minimum == @minimum } else { rest == self }
+// Says whether a call would restart the rest so that it ends later than an Int can say.
+internal fn Rest.restarts_out_of_range(self, at: Minute) -> Bool {
+  claim result == (@protects(at) and at + @minimum > Int.max_value())
+
+  @protects(at) and at > Int.max_value() - @minimum
+}
+
+// Returns the rest as a call leaves it.
+internal fn Rest.after_call(self, at: Minute) -> Rest {
+  proved require not @restarts_out_of_range(at)
+
+  claim if @protects(at) {
+    result.start == at and result.minimum == @minimum
+  } else {
+    result == self
   }
 
-  if @protects(at) { Rest.of(at, @minimum) } else { self }
+  if @protects(at) { Rest { start: at, minimum: @minimum } } else { self }
 }
 
 // Returns a rest of the same minimum, from a start that's no later.

@@ -25,6 +25,7 @@ test "a rest has to end at a time that an Int can hold" {
   last_start = Int.max_value() - 600
   expect Rest.of(last_start, 600)?.end() == Int.max_value()
   expect Rest.of(last_start + 1, 600) is none
-  expect rest_of(last_start, 600).after_call(last_start + 1) is none
+  expect rest_of(last_start, 600).restarts_out_of_range(last_start + 1)
+  expect not rest_of(last_start, 600).restarts_out_of_range(each(last_start, Int.max_value()))
   expect Rest.of(Int.min_value(), Int.max_value())?.end() == -1
 }

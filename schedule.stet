@@ -111,32 +111,34 @@ internal fn Schedule.remove(edit self, index: Size) {
   @reach.remove(index)
 }
 
-// Restarts every rest that protects the minute, and says whether there were any. If one would then
-// end later than an Int can say, it returns none and changes nothing.
-internal fn Schedule.restart(edit self, at: Minute) -> Bool? {
-  claim (result is none) == (old self).restarts_out_of_range(at)
-  claim if result is some(was_in_rest) {
-    was_in_rest == (old self).protects(at) and @is_restart_of(old self, at)
-  } else {
+// What a call did to a schedule. It's out of range if a restarted rest would have ended later than
+// an Int can say, and then none has moved.
+internal type CallEffect = outside_rest | restarted | out_of_range
+
+// Restarts every rest that protects the minute.
+internal fn Schedule.restart(edit self, at: Minute) -> CallEffect {
+  claim (result is :out_of_range) == (old self).restarts_out_of_range(at)
+  claim if result is :out_of_range {
     identical(self, old self)
+  } else {
+    (result is :restarted) == (old self).protects(at) and @is_restart_of(old self, at)
   }
 
   (low, high) = @near(at, at)
-  var was_in_rest = false
   for index in low..high {
-    rest = @entries[index].rest
-    if not rest.protects(at) { continue }
-    if rest.after_call(at) is none { return none }
-    was_in_rest = true
+    if @entries[index].rest.restarts_out_of_range(at) { return :out_of_range }
   }
 
+  var effect = CallEffect.outside_rest
   for index in low..high {
-    rest = @entries[index].rest.after_call(at) else panic("each restart was checked above")
-    @entries[index] = Entry { ..@entries[index], rest }
+    entry = @entries[index]
+    if not entry.rest.protects(at) { continue }
+    @entries[index] = Entry { ..entry, rest: entry.rest.after_call(at) }
+    effect = :restarted
   }
 
   update_reach(edit @reach, @entries, low, high)
-  was_in_rest
+  effect
 }
 
 // Undoes the restarts of the last call, which was at `at`. No call is ever in the middle of a rest,

@@ -75,8 +75,8 @@ test "a search skips the rests that are over, and those that are still to come" 
 
 test "a restart moves each rest that protects the minute, and no other" {
   var schedule = schedule_of([(0, 10), (1000, 600), (1700, 480), (3000, 600)])
-  expect schedule.restart(999) == false
-  for at in [1500, 1750, 1750] { expect schedule.restart(at) == true }
+  expect schedule.restart(999) == :outside_rest
+  for at in [1500, 1750, 1750] { expect schedule.restart(at) == :restarted }
   expect schedule.entries.map(entry => entry.rest)
     == [rest_of(0, 10), rest_of(1750, 600), rest_of(1750, 480), rest_of(3000, 600)]
   expect schedule.reach == [10, 2350, 2350, 3600]
