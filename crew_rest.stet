@@ -98,7 +98,7 @@ fn Member.first_since_calls(self, from: Minute) -> Minute {
 fn Member.first_in_order(self, from: Minute) -> Minute {
   claim @is_first_in_order(result, from)
 
-  @schedule.first_open(@first_since_calls(from))
+  @schedule.skip_closed_minutes(@first_since_calls(from))
 }
 
 // A roster can't be copied. A copy would wait for the same open calls, and settling one there would
@@ -325,7 +325,7 @@ pub fn Roster.settle(edit self, take call: PlacedCall, outcome: Outcome) -> Repo
   member.calls[index].outcome = outcome
   was_in_rest = member.calls[index].was_in_rest
   earliest_duty: Minute? = if was_in_rest {
-    member.schedule.first_gap(at, length: 1)
+    member.schedule.skip_stretches(at, length: 1)
   } else {
     member.schedule.latest()?.end()
   }
@@ -427,7 +427,7 @@ pub fn Roster.next_duty_time(self, name: Str, from: Minute, length: Int) -> Minu
 
   member = @members.get(name) else fail :unknown_member
   if length <= 0 { fail :length_not_positive }
-  start = member.schedule.first_gap(from, length)
+  start = member.schedule.skip_stretches(from, length)
   if start > Int.max_value() - length { fail :duty_out_of_range }
   start
 }
@@ -442,5 +442,5 @@ pub fn Roster.next_call_time(self, name: Str, from: Minute) -> Minute fails Refu
   }
 
   member = @members.get(name) else fail :unknown_member
-  member.schedule.first_gap(member.first_since_calls(from), length: 1)
+  member.schedule.skip_stretches(member.first_since_calls(from), length: 1)
 }

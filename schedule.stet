@@ -218,8 +218,9 @@ internal fn Schedule.latest(self) -> Rest? {
   latest
 }
 
-// Returns the first minute, at or after `from`, that's protected or else in no stretch.
-internal fn Schedule.first_open(self, from: Minute) -> Minute {
+// Returns the first minute, at or after `from`, that isn't closed. A closed minute is in a stretch,
+// but no rest protects it any more. So unlike `skip_stretches`, this may stop inside a rest.
+internal fn Schedule.skip_closed_minutes(self, from: Minute) -> Minute {
   claim result >= from and not @closes(result)
   claim every minute in from..result { @closes(minute) }
 
@@ -250,7 +251,7 @@ internal fn Schedule.first_open(self, from: Minute) -> Minute {
 
 // Returns the first start, at or after `from`, of `length` minutes that are in no stretch. They may
 // end later than an Int can say.
-internal fn Schedule.first_gap(self, from: Minute, length: Int) -> Minute {
+internal fn Schedule.skip_stretches(self, from: Minute, length: Int) -> Minute {
   proved require length > 0
 
   claim @is_first_gap(result, from, length)

@@ -53,7 +53,7 @@ test "a stretch is found behind the shorter ones that it has run past" {
   var schedule = schedule_of([(1000, 600), (1600, 10), (1700, 10)])
   _ = schedule.restart(1500)
   expect schedule.near(2099, 2099) == (0, 3) and schedule.near(2100, 2100) == (3, 3)
-  expect schedule.first_gap(2099, length: 1) == 2100
+  expect schedule.skip_stretches(2099, length: 1) == 2100
   expect schedule.slot_for(rest_of(each(2099, 2100), 600)) == :before(3)
   expect schedule.latest() == rest_of(1500, 600)
 }
@@ -90,15 +90,15 @@ test "undoing a restart lets searches skip the rests that it had run past" {
   expect schedule.reach == [1600, 1710, 1810, 3600]
 }
 
-test "the first open minute can be in a rest that lies inside another's stretch" {
+test "skipping closed minutes can stop in a rest that lies inside another's stretch" {
   var schedule = schedule_of([(1000, 600), (1700, 100)])
   for at in [1500, 1900] { _ = schedule.restart(at) }
   (from, open) = each((999, 999), (1000, 1700), (1799, 1799), (1800, 1900), (2500, 2500))
-  expect schedule.first_open(from) == open
+  expect schedule.skip_closed_minutes(from) == open
 }
 
 test "a gap that's too short is passed over" {
   schedule = schedule_of([(1000, 600), (1600, 100), (1800, 100), (2100, 100)])
   (length, start) = each((1, 1700), (100, 1700), (101, 1900), (201, 2200), (Int.max_value(), 2200))
-  expect schedule.first_gap(1000, length) == start
+  expect schedule.skip_stretches(1000, length) == start
 }
