@@ -1,5 +1,6 @@
 #!/bin/sh
-# README.md's example has to work in a project that has added the package, as a user's would.
+# Each of README.md's examples has to print what's shown below it, in a project that has added the
+# package as a user's would.
 set -e
 
 package=$(pwd)
@@ -7,17 +8,22 @@ project=$(mktemp -d)
 trap 'rm -r "$project"' EXIT
 cd "$project"
 
+# Prints one of README.md's blocks, given its language and its number among those.
+block() {
+  awk -v language="$1" -v wanted="$2" '
+    /^```/ { is_inside = $0 == "```" language && ++seen == wanted; next }
+    is_inside
+  ' "$package/README.md"
+}
+
 stet new . tool empty > log 2>&1 || { cat log; exit 1; }
 rm -f src/main.tests
 stet add "$package" rostering/crew_rest > log 2>&1 || { cat log; exit 1; }
-sed -n '/^```stet$/,/^```$/p' "$package/README.md" | grep -v '^```' > src/main.stet
 
-stet build --dev -o example > log 2>&1 || { cat log; exit 1; }
-./example > printed
-diff - printed <<'EXPECTED'
-Struck the call at minute 120000.
-Rest restarted. No duty before minute 1800.
-Call again at minute 1800.
-A duty of 600 minutes can start at minute 1800.
-A duty of 660 minutes can start at minute 3000.
-EXPECTED
+examples=$(grep -c '^```stet$' "$package/README.md")
+for number in $(seq "$examples"); do
+  block stet "$number" > src/main.stet
+  stet build --dev -o example > log 2>&1 || { cat log; exit 1; }
+  ./example > printed
+  block text "$number" | diff - printed
+done
