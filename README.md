@@ -122,32 +122,29 @@ The real call restarted her rest.
 - Millions of rests are fine if they're entered in time order, with gaps between them. Entering or withdrawing a rest takes time in proportion to those listed after it, placing or striking a call in proportion to those that a restarted rest has run into, and finding a free minute or a duty in proportion to the rests that it has to pass.
 
 ## What's proved
-These hold for every time, every minimum and any number of rests:
-- A call sets the start of each rest that it's inside to the call's time, and keeps each one's minimum. Every other rest, theirs or somebody else's, stays as it was.
-- A new rest is added if it overlaps no rest's entered minutes, and otherwise replaces the one whose entered minutes it overlaps. The others stay as they were, and the list stays in the order of first starts.
-- A new rest is refused only if the member is unknown, or the rest is empty, is out of order, overlaps the entered minutes of several, is earlier or shorter than the rest that it would replace, or would end past the largest Int.
-- A call is refused only if the member is unknown, it's out of order, or a restarted rest would end past the largest Int.
-- A withdrawal removes just one rest, which has the given start and whose stretch hasn't begun by the given minute. It's refused only if the member is unknown, that minute is before their last call, no rest has that start, or its stretch has begun.
-- A strike removes and returns just the member's last call, which is at the given minute and has been settled. Their earlier calls and outcomes and every other member stay as they were, and time order then goes by the call before, if there is one. Each rest that starts at the call's minute goes back to the call before, or to the start that it was last entered with if that's later. No other rest moves.
-- A strike is refused only if the member is unknown, they have no last call at that minute, or that call is open.
-- A struck call leaves no trace. The member has the log, rests and stretches that they'd have had without it, given the rests and withdrawals that were accepted in the meantime. This is proved where the call was settled before those, and no other call of theirs came in between. Other cases are only tested.
-- A strike never removes a rest, or leaves one earlier or shorter than it was last entered. A member who was called in a rest has its whole minimum from that call before duty, whatever else is struck, for as long as that call is in their log.
-- A refused request changes nothing. Its reason is true, and so is any rest or minute that the refusal names.
-- Nothing but a withdrawal removes a rest, nothing makes one shorter, and nothing but a strike makes one earlier. A rest that had begun by the member's last logged call can't be withdrawn, whatever minute is given, for as long as that call isn't struck.
-- The latest rest is the one that ends last, or the later listed on a tie. The earliest duty time is exactly its end, and only a withdrawal or a strike moves that earlier. No logged call lies strictly between any rest's start and its end, and a rest only starts later than it was last entered if a logged call is at its start.
-- A duty that's said to fit overlaps no stretch, and no earlier start from `from` would do. One is refused only if the member is unknown, it's empty, or it fits nowhere from `from` that ends by the largest Int.
-- The next call time is in no stretch, and is the first such minute from `from` and the last call on. A call that's placed then, with nothing changed in between, is never refused, and leaves every rest alone.
-- Once a minute has been in a rest that hasn't been withdrawn, it's never given as the next call time or as part of a duty, even after that rest has been restarted or replaced. A call at that minute is either refused, or is reported as inside rest and leaves them at least that rest's minimum before duty. This always holds for a rest as the office entered it, and for a restarted rest it holds while a call at that restart's minute is in the log.
-- A member can be called, without disturbing a rest, at any minute from their last call on that has never been in a rest of theirs, or only in ones that have been withdrawn.
-- A placed call can still be settled, whatever other requests come first. Its report says whether it was in rest when it was placed, and gives the duty time that the table above describes.
-- Settling logs the given outcome and changes nothing else. No outcome is ever rewritten, and nothing but a strike removes a logged call.
-- Two calls that are open at once can be settled in either order, and each is logged with its own outcome.
+These hold for every time, every minimum and any number of rests. Each proof is about one roster, and takes the times that you give it on trust.
 
-Each proof is about one roster, and takes the times that you give it on trust. The rules about placing a call hold whenever `place_call` returns or refuses. It's only tested that it never panics instead, as it might if a restarted rest would end past the largest Int.
+- **A call restarts the rests that it's inside, and no others.** Each then runs for its whole minimum from the call, so no logged call is ever in the middle of a rest.
+- **A call can always be settled,** whatever other requests come first. Its report is as the table says, and the log gets its outcome, which is never rewritten. Only a strike takes a call out of the log.
+- **Rests are added, replaced and withdrawn as the table says.** Only a withdrawal removes a rest, only a strike moves one earlier, and nothing lowers a rest's minimum.
+- **The times that you're given are safe, and no later than they need be.** The earliest duty time is the end of the latest rest. No duty is fitted over a stretch. The next call time is in no stretch, and a call that's placed then is let in and disturbs nothing, if the roster hasn't changed in between.
+- **A protected minute stays protected,** even after its rest has been restarted or replaced. It's never offered for a call or a duty, and a call at that minute is either refused or earns the rest's whole minimum. That ends only if the rest is withdrawn, or if a call had added the minute and that call is struck.
+- **A member who's called in a rest keeps its whole minimum from that call,** for as long as the call is in their log. No withdrawal or other strike can take that away.
+- **A strike undoes its own call, and nothing else.** It never leaves a rest earlier or shorter than it was last entered. The member is left as if the call had never been placed, given the rests and withdrawals since. That last part is proved where the call was settled before those, and no other call came in between.
+- **A request is refused only for a true reason, and then changes nothing.** One that's accepted changes no other member.
+
+The exact statements are the claims in crew_rest.stet, and the laws about several requests in proved.stet. `stet prove --list-claims` lists them.
 
 ## What's checked in other ways
-**The compiler** enforces that each call is settled exactly once, unless your program panics, is stopped or never gets that far. The call then stays in the log with no outcome, and its restart still counts. It also stops you from copying a roster, and from changing or making up a call or a rest. test/misuse.sh checks that such programs don't build.
+**The compiler** enforces that each call is settled exactly once, unless your program panics, is stopped or never gets that far. The call then stays in the log with no outcome, and its restart still counts. The compiler also stops you from copying a roster, and from changing or making up a call or a rest. test/misuse.sh checks that such programs don't build.
 
 **At run time,** `settle` checks that the roster is waiting for the call. That's proved to mean that its log has an unsettled call to the same member, at the same minute and the same place. Two rosters can both have one, and if you swap those calls, nothing notices: each roster logs the other's outcome, and each report describes the wrong roster.
 
-**Only tested** are that the steps for a mistyped call leave the member as the right call would have, that a refusal's text is true, sharing a roster between tasks, speed, the demo and the example above. If a request is wrong in several ways, the proof allows any of the true reasons. The tests also compare the package with a model that lists each protected minute, and strikes a call by making every other request again. The steps are compared on histories in which no rest is replaced or withdrawn.
+**These are only tested:**
+- A struck call is as if never placed even if other calls came in between, or rests were entered or withdrawn while it was open.
+- The steps for a mistyped call leave the member as the right call would have. That's tried on histories in which no rest is replaced or withdrawn.
+- A refusal's text is true, and a request that's wrong in several ways gets the reason that NOTES.md puts first.
+- Tasks can share a roster, and a million rests or calls take only seconds.
+- The demo and the examples here print what they should.
+
+The tests are in tests/, with a file for each subject, and beside each module for what needs its private names. tests/model.tests also compares the package with a plain model, which lists each protected minute and strikes a call by making every other request again. `stet test --scripts` runs them all.
